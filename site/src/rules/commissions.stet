@@ -1,0 +1,64 @@
+// What can be ordered, and how it's judged. The judge is given the ordered events and their times,
+// and knows nothing of the throw that made them.
+import ./calendar { ticks_per_week, years_watched }
+import ./findings { crossings, dawns_in, is_double_sunrise, spans }
+import ./record { Event }
+
+pub table Commission | title: Str            | fee: u16 {
+  double_sunrise     | "A double sunrise"    | 20
+  two_dawns          | "Two dawns a year"    | 10
+  lingering_noon     | "A noon that lingers" | 20
+}
+
+pub const lingering_percent = 40
+
+pub fn Commission.is_met(self, events: [Event]) -> Bool {
+  // Nobody pays for a cottage that never saw the sun rise.
+  claim if result {
+    any event in events { event.is_sunrise() }
+  }
+
+  match self {
+    :double_sunrise => has_double_sunrise(crossings(events))
+    :two_dawns => has_two_dawns_a_year(events)
+    :lingering_noon => has_lingering_noon(events)
+  }
+}
+
+fn has_double_sunrise(crossings: [Event]) -> Bool {
+  claim result == any i in 0..crossings.size - 2 {
+    crossings[i + 2].at - crossings[i].at <= 13 * ticks_per_week and any side: record.Side {
+      crossings[i].sight == :sunrise(side)
+        and crossings[i + 1].sight == :sunset(side)
+        and crossings[i + 2].sight == :sunrise(side)
+    }
+  }
+
+  for at in 0..crossings.size {
+    if is_double_sunrise(crossings, at) { return true }
+  }
+
+  false
+}
+
+fn has_two_dawns_a_year(events: [Event]) -> Bool {
+  claim result == every year in 1..=3 {
+    events.count(event => event.is_sunrise() and calendar.year_of(event.at) == year) == 2
+  }
+
+  for year in 1..=years_watched {
+    if dawns_in(events, year) != 2 { return false }
+  }
+
+  true
+}
+
+fn has_lingering_noon(events: [Event]) -> Bool {
+  noons = spans(events, :noon)
+  spans(events, :day).any(
+    day => noons.any(
+      noon => day.holds(noon)
+        and 100 * noon.length(events) >= lingering_percent * day.length(events)
+    )
+  )
+}

@@ -1,0 +1,74 @@
+// The things that a commission can look for in a list of events.
+import ./calendar { ticks_per_week, year_of }
+import ./record { Event }
+
+pub const double_within = 13 * ticks_per_week
+
+pub fn crossings(events: [Event]) -> List<Event> { events.filter(event => event.is_crossing()) }
+
+pub fn dawns_in(events: [Event], year: Int) -> Int {
+  events.count(event => event.is_sunrise() and year_of(event.at) == year)
+}
+
+// Whether the sun rises, sets and rises on one horizon. It doesn't matter how long that takes.
+pub fn rises_twice(first: Event, second: Event, third: Event) -> Bool {
+  :sunrise(side) = first.sight else return false
+  second.sight == :sunset(side) and third.sight == :sunrise(side)
+}
+
+pub fn is_double_sunrise(crossings: [Event], at: Size) -> Bool {
+  at + 2 < crossings.size
+    and rises_twice(crossings[at], crossings[at + 1], crossings[at + 2])
+    and crossings[at + 2].at - crossings[at].at <= double_within
+}
+
+// The positions in the list of the events with which something begins and ends.
+pub data Span { first: Size, last: Size }
+
+pub fn Span.length(self, events: [Event]) -> Int { events[@last].at - events[@first].at }
+
+pub fn Span.holds(self, other: Span) -> Bool { @first < other.first and other.last < @last }
+
+pub type Period = day | noon
+
+fn Period.begins_with(self, event: Event) -> Bool {
+  if self == :day { event.is_sunrise() } else { event.sight == :noon_begins }
+}
+
+fn Period.ends_with(self, event: Event) -> Bool {
+  if self == :day { event.is_sunset() } else { event.sight == :noon_ends }
+}
+
+// Each whole day or noon. One that was cut short by the start or the end of the watch is left out.
+pub fn spans(events: [Event], period: Period) -> List<Span> {
+  claim every span in result { is_whole(events, period, span) }
+
+  var found = List<Span>(), began: Size? = none
+  for at, event in events {
+    invariant every span in found { is_whole(events, period, span) }
+    invariant if began is some(first) { is_under_way(events, period, first, at) }
+
+    if period.begins_with(event) {
+      began = at
+    } else if period.ends_with(event) {
+      if began is some(first) { found.push(Span { first, last: at }) }
+      began = none
+    }
+  }
+
+  found
+}
+
+spec fn is_under_way(events: [Event], period: Period, first: Int, until: Int) -> Bool {
+  0 <= first < until <= events.size
+    and period.begins_with(events[first])
+    and every i in first + 1..until {
+      not period.begins_with(events[i]) and not period.ends_with(events[i])
+    }
+}
+
+spec fn is_whole(events: [Event], period: Period, span: Span) -> Bool {
+  span.last < events.size
+    and is_under_way(events, period, span.first, span.last)
+    and period.ends_with(events[span.last])
+}
