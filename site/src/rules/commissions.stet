@@ -1,13 +1,18 @@
 // What can be ordered, and how it's judged. The judge is given the ordered events and their times,
 // and knows nothing of the throw that made them.
-import ./calendar { ticks_per_week, years_watched }
-import ./findings { crossings, dawns_in, is_double_sunrise, spans }
+import ./calendar { ticks_per_week, year_of }
+import ./findings { crossings, dawns_by_year, is_double_sunrise, is_double_sunset, spans }
 import ./record { Event }
 
-pub table Commission | title: Str            | fee: u16 {
-  double_sunrise     | "A double sunrise"    | 20
-  two_dawns          | "Two dawns a year"    | 10
-  lingering_noon     | "A noon that lingers" | 20
+pub table Commission | title: Str              | fee: u16 {
+  double_sunrise     | "A double sunrise"      | 20
+  two_dawns          | "Two dawns a year"      | 10
+  lingering_noon     | "A noon that lingers"   | 20
+  western_dawn       | "Dawn in the west"      | 10
+  shy_sun            | "A shy sun"             | 20
+  endless_day        | "A day without end"     | 30
+  three_noons        | "Three noons"           | 40
+  encore             | "An encore at each end" | 50
 }
 
 pub const lingering_percent = 40
@@ -22,6 +27,12 @@ pub fn Commission.is_met(self, events: [Event]) -> Bool {
     :double_sunrise => has_double_sunrise(crossings(events))
     :two_dawns => has_two_dawns_a_year(events)
     :lingering_noon => has_lingering_noon(events)
+    :western_dawn => has_dawn_each_year(events) and findings.first_eastern_dawn(events) is none
+    :shy_sun => has_dawn_each_year(events) and findings.first_noon(events) is none
+    :endless_day =>
+      crossings(events).last() is some(last) and last.is_sunrise() and year_of(last.at) == 1
+    :three_noons => findings.most_noons_in_a_day(events) is some(noons) and noons >= 3
+    :encore => has_encore(crossings(events))
   }
 }
 
@@ -43,15 +54,13 @@ fn has_double_sunrise(crossings: [Event]) -> Bool {
 
 fn has_two_dawns_a_year(events: [Event]) -> Bool {
   claim result == every year in 1..=3 {
-    events.count(event => event.is_sunrise() and calendar.year_of(event.at) == year) == 2
+    events.count(event => event.is_sunrise() and year_of(event.at) == year) == 2
   }
 
-  for year in 1..=years_watched {
-    if dawns_in(events, year) != 2 { return false }
-  }
-
-  true
+  dawns_by_year(events).all(dawns => dawns == 2)
 }
+
+fn has_dawn_each_year(events: [Event]) -> Bool { dawns_by_year(events).all(dawns => dawns > 0) }
 
 fn has_lingering_noon(events: [Event]) -> Bool {
   noons = spans(events, :noon)
@@ -61,4 +70,12 @@ fn has_lingering_noon(events: [Event]) -> Bool {
         and 100 * noon.length(events) >= lingering_percent * day.length(events)
     )
   )
+}
+
+fn has_encore(crossings: [Event]) -> Bool {
+  for dusk in 3..crossings.size {
+    if is_double_sunrise(crossings, dusk - 3) and is_double_sunset(crossings, dusk) { return true }
+  }
+
+  false
 }

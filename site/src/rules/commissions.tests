@@ -25,3 +25,42 @@ test "one unbroken noon has to fill 40% of a whole day" {
   expect not order.is_met([rise(10.0)] + noon(15.0, 150.0))
   expect not order.is_met(noon(1.0, 40.0) + [set(41.0)] + short_days([50.0]))
 }
+
+test "every dawn has to be in the west, and every year needs one" {
+  order = Commission.western_dawn
+  expect order.is_met(short_days([10.0, 60.0, 110.0], :west))
+  expect not order.is_met(short_days([10.0, 20.0, 110.0], :west))
+  expect not order.is_met(short_days([10.0, 60.0, 110.0], :west) + [rise(150.0)])
+}
+
+test "a shy sun comes up every year, and is never overhead, even at the start" {
+  order = Commission.shy_sun
+  peeks = [10.0, 60.0, 110.0].flat_map(week => [rise(week), set(week + 5.0, :east)])
+  expect order.is_met(peeks)
+  expect not order.is_met(peeks[2..])
+  expect not order.is_met([saw(1.0, :noon_ends), set(5.0, :east)] + peeks)
+  expect not order.is_met(peeks + [rise(140.0), saw(150.0, :noon_begins)])
+}
+
+test "a day without end begins in the first year" {
+  order = Commission.endless_day
+  expect order.is_met([set(3.0), rise(52.0)] + noon(90.0, 100.0))
+  expect not order.is_met([rise(53.0)])
+  expect not order.is_met([rise(1.0), set(156.0)])
+}
+
+test "three noons have to fall in the same day" {
+  order = Commission.three_noons
+  two = [rise(1.0)] + noon(2.0, 3.0) + noon(4.0, 5.0)
+  expect order.is_met(two + noon(6.0, 7.0) + [set(8.0)])
+  expect not order.is_met(two + [set(6.0), rise(7.0)] + noon(8.0, 9.0) + [set(10.0)])
+}
+
+test "an encore doubles both ends of the same day" {
+  order = Commission.encore
+  dawn: List<Event> = [rise(1.0), set(2.0, :east), rise(3.0)]
+  dusk: List<Event> = [set(50.0), rise(51.0, :west), set(63.0)]
+  expect order.is_met(dawn + dusk)
+  expect not order.is_met(dawn + dusk[..2] + [set(63.1)])
+  expect not order.is_met(dawn + [set(20.0), rise(30.0)] + dusk)
+}

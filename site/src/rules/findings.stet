@@ -1,13 +1,25 @@
 // The things that a commission can look for in a list of events.
-import ./calendar { ticks_per_week, year_of }
+import ./calendar { ticks_per_week, year_of, years_watched }
 import ./record { Event }
 
 pub const double_within = 13 * ticks_per_week
 
 pub fn crossings(events: [Event]) -> List<Event> { events.filter(event => event.is_crossing()) }
 
-pub fn dawns_in(events: [Event], year: Int) -> Int {
+fn dawns_in(events: [Event], year: Int) -> Int {
   events.count(event => event.is_sunrise() and year_of(event.at) == year)
+}
+
+pub fn dawns_by_year(events: [Event]) -> List<Int> {
+  List.filled_by(years_watched, i => dawns_in(events, i + 1))
+}
+
+pub fn first_noon(events: [Event]) -> Event? {
+  events.first_where(event => event.sight is :noon_begins | :noon_ends)
+}
+
+pub fn first_eastern_dawn(events: [Event]) -> Event? {
+  events.first_where(event => event.sight == :sunrise(:east))
 }
 
 // Whether the sun rises, sets and rises on one horizon. It doesn't matter how long that takes.
@@ -19,6 +31,14 @@ pub fn rises_twice(first: Event, second: Event, third: Event) -> Bool {
 pub fn is_double_sunrise(crossings: [Event], at: Size) -> Bool {
   at + 2 < crossings.size
     and rises_twice(crossings[at], crossings[at + 1], crossings[at + 2])
+    and crossings[at + 2].at - crossings[at].at <= double_within
+}
+
+pub fn is_double_sunset(crossings: [Event], at: Size) -> Bool {
+  if at + 2 >= crossings.size { return false }
+  :sunset(side) = crossings[at].sight else return false
+  crossings[at + 1].sight == :sunrise(side)
+    and crossings[at + 2].sight == :sunset(side)
     and crossings[at + 2].at - crossings[at].at <= double_within
 }
 
@@ -57,6 +77,11 @@ pub fn spans(events: [Event], period: Period) -> List<Span> {
   }
 
   found
+}
+
+pub fn most_noons_in_a_day(events: [Event]) -> Int? {
+  noons = spans(events, :noon)
+  spans(events, :day).map(day => noons.count(noon => day.holds(noon))).max()
 }
 
 spec fn is_under_way(events: [Event], period: Period, first: Int, until: Int) -> Bool {
