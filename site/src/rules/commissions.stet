@@ -1,5 +1,6 @@
 // What can be ordered, and how it's judged. The judge is given the ordered events and their times,
 // and knows nothing of the throw that made them.
+import json { Json }
 import ./calendar { ticks_per_week, year_of }
 import ./findings { crossings, dawns_by_year, is_double_sunrise, is_double_sunset, spans }
 import ./record { Event }
@@ -14,6 +15,8 @@ pub table Commission | title: Str              | fee: u16 {
   three_noons        | "Three noons"           | 40
   encore             | "An encore at each end" | 50
 }
+
+pub Commission is Json
 
 pub const lingering_percent = 40
 
@@ -38,7 +41,7 @@ pub fn Commission.is_met(self, events: [Event]) -> Bool {
 
 fn has_double_sunrise(crossings: [Event]) -> Bool {
   claim result == any i in 0..crossings.size - 2 {
-    crossings[i + 2].at - crossings[i].at <= 13 * ticks_per_week and any side: record.Side {
+    crossings[i + 2].at - crossings[i].at <= 26 * ticks_per_week and any side: record.Side {
       crossings[i].sight == :sunrise(side)
         and crossings[i + 1].sight == :sunset(side)
         and crossings[i + 2].sight == :sunrise(side)

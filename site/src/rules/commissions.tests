@@ -1,10 +1,12 @@
 import ./diary { noon, rise, saw, set, short_days }
+import ./observe { outcome_of }
+import ./throw { Throw, first_throw }
 
-test "a double sunrise is on one horizon, and within 13 weeks" {
+test "a double sunrise is on one horizon, and within 26 weeks" {
   order = Commission.double_sunrise
-  expect order.is_met([rise(1.0), saw(2.0, :turn(:east)), set(3.0, :east), rise(14.0)])
+  expect order.is_met([rise(1.0), saw(2.0, :turn(:east)), set(3.0, :east), rise(27.0)])
   expect order.is_met([set(0.5), rise(1.0, :west), set(3.0), rise(5.0, :west)])
-  expect not order.is_met([rise(1.0), set(3.0, :east), rise(14.0001)])
+  expect not order.is_met([rise(1.0), set(3.0, :east), rise(27.0001)])
   expect not order.is_met([rise(1.0), set(3.0, :west), rise(5.0)])
   expect not order.is_met([set(1.0), rise(3.0, :west), set(5.0)])
 }
@@ -59,8 +61,36 @@ test "three noons have to fall in the same day" {
 test "an encore doubles both ends of the same day" {
   order = Commission.encore
   dawn: List<Event> = [rise(1.0), set(2.0, :east), rise(3.0)]
-  dusk: List<Event> = [set(50.0), rise(51.0, :west), set(63.0)]
+  dusk: List<Event> = [set(50.0), rise(51.0, :west), set(76.0)]
   expect order.is_met(dawn + dusk)
-  expect not order.is_met(dawn + dusk[..2] + [set(63.1)])
+  expect not order.is_met(dawn + dusk[..2] + [set(76.1)])
   expect not order.is_met(dawn + [set(20.0), rise(30.0)] + dusk)
+}
+
+table solution(commission: Commission) -> Throw {
+  :double_sunrise => Throw { ..first_throw, cottage: 55 }
+  :two_dawns      => Throw { speed: 300, heading: 90, spin: 300, cottage: 0 }
+  :lingering_noon => Throw { speed: 267, heading: 90, spin: 150, cottage: 90 }
+  :western_dawn   => Throw { ..first_throw, spin: 0 }
+  :shy_sun        => Throw { speed: 250, heading: 90, spin: 100, cottage: 90 }
+  :endless_day    => Throw { speed: 300, heading: 90, spin: 110, cottage: 75 }
+  :three_noons    => Throw { speed: 230, heading: 90, spin: 150, cottage: 90 }
+  :encore         => Throw { speed: 267, heading: 90, spin: 150, cottage: 0 }
+}
+
+fn meets(throw: Throw, commission: Commission) -> Bool {
+  outcome_of(throw) is :seen(_, record) and commission.is_met(record.events)
+}
+
+test "every commission can be met, but none by the throw that the page opens with" {
+  for commission in Commission.all {
+    expect meets(solution(commission), commission)
+    expect not meets(first_throw, commission)
+  }
+}
+
+test "three turns a year give two dawns, even if one falls just as a year ends" {
+  throw = Throw { speed: 300, heading: 90, spin: 300, cottage: each(0, 90, 270) }
+  expect meets(throw, :two_dawns)
+  expect meets(Throw { ..throw, heading: 270, spin: -300 }, :two_dawns)
 }

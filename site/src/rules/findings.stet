@@ -2,7 +2,7 @@
 import ./calendar { ticks_per_week, year_of, years_watched }
 import ./record { Event }
 
-pub const double_within = 13 * ticks_per_week
+pub const double_within = 26 * ticks_per_week
 
 pub fn crossings(events: [Event]) -> List<Event> { events.filter(event => event.is_crossing()) }
 

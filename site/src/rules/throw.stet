@@ -2,6 +2,7 @@
 //
 // The star is at the origin, with y pointing up. The units are those in which the planet starts 1
 // to its right, and a speed of 1 keeps it on a circle.
+import json { Json }
 import ./vector { Vector }
 
 pub const start = Vector(1.0, 0.0)
@@ -19,6 +20,10 @@ pub type Degrees = Int where 0 <= it < 360
 pub type Spin = Int where -top_spin <= it <= top_spin
 
 pub data Throw { speed: Speed, heading: Degrees, spin: Spin, cottage: Degrees }
+pub Throw is Json
+
+// The page opens at dawn, with a throw whose sun doubles back a little too high in the sky.
+pub const first_throw = Throw { speed: 300, heading: 62, spin: 215, cottage: 97 }
 
 pub fn Throw.velocity(self) -> Vector {
   Vector.polar(F64(@speed) / F64(circling_speed), F64(@heading).to_radians())

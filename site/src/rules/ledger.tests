@@ -1,0 +1,17 @@
+const two_dawns = Throw { speed: 300, heading: 90, spin: 300, cottage: 0 }
+
+test "a commission pays once, and remembers the throw that first met it" {
+  var ledger = Ledger()
+  expect ledger.settle(:two_dawns, two_dawns)
+  expect not ledger.settle(:two_dawns, Throw { ..two_dawns, cottage: 10 })
+  expect ledger.crowns() == 10
+  expect ledger.winning_throw(:two_dawns) == two_dawns
+}
+
+test "a lost planet earns nothing, and nor does the wrong kind of day" {
+  var ledger = Ledger()
+  expect not ledger.settle(:two_dawns, Throw { ..two_dawns, speed: 500 })
+  expect not ledger.settle(:two_dawns, Throw { ..two_dawns, speed: 0 })
+  expect not ledger.settle(:double_sunrise, two_dawns)
+  expect ledger.crowns() == 0
+}
