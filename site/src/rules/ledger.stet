@@ -10,6 +10,7 @@ pub Award is Json
 
 pub type Ledger { awards: List<Award> = [] }
   // No commission is paid for twice.
+  // allow(slow-guard): There are only eight commissions.
   claim every later in 0..@awards.size {
     every earlier in 0..later { @awards[earlier].commission != @awards[later].commission }
   }

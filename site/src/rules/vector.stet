@@ -9,3 +9,6 @@ pub fn Vector.polar(length: F64, angle: F64) -> Vector {
 
 pub fn Vector.length(self) -> F64 { @x.hypot(@y) }
 pub fn Vector.angle(self) -> F64 { @y.atan2(@x) }
+
+// Space has y pointing up, and a canvas has it pointing down.
+pub fn Vector.flipped(self) -> Vector { Vector(@x, -@y) }

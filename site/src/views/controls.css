@@ -1,0 +1,15 @@
+.controls { display: grid; grid-template: 1fr auto / minmax(0, 2fr) minmax(0, 3fr); gap: 6px 12px; }
+
+.knobs { display: grid; align-content: space-around; }
+
+.knob { display: grid; grid-template-columns: auto minmax(0, 1fr) auto; align-items: center; column-gap: 2px; }
+.knob label { grid-area: 1 / 1 / 2 / 4; justify-self: start; font-size: 0.85rem; }
+.knob input { width: 100%; margin: 0; accent-color: var(--handle); }
+
+.reading {
+  grid-area: 1 / 1 / 2 / 4;
+  justify-self: end;
+  color: var(--handle);
+  font-size: 0.85rem;
+  font-variant-numeric: tabular-nums;
+}

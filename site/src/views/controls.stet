@@ -1,0 +1,80 @@
+// The throw's four numbers, for fine adjustment and for playing by keyboard.
+import icons { Icon }
+import ../game
+import ../rules/planet { sundial }
+import ../rules/throw { Throw, top_speed, top_spin }
+
+table Knob | label: Str | low: Int  | high: Int {
+  speed    | "Speed"    | 0         | top_speed
+  heading  | "Heading"  | 0         | 359
+  spin     | "Spin"     | -top_spin | top_spin
+  cottage  | "Cottage"  | 0         | 359
+}
+
+fn setting(throw: Throw, knob: Knob) -> Int {
+  match knob {
+    :speed => throw.speed
+    :heading => throw.heading
+    :spin => throw.spin
+    :cottage => throw.cottage
+  }
+}
+
+// Angles wrap round, and the others stop at their ends.
+fn adjusted(throw: Throw, knob: Knob, to: Int) -> Throw {
+  match knob {
+    :speed => Throw { ..throw, speed: to.clamp(0, top_speed) }
+    :heading => Throw { ..throw, heading: to.floor_mod(360) }
+    :spin => Throw { ..throw, spin: to.clamp(-top_spin, top_spin) }
+    :cottage => Throw { ..throw, cottage: to.floor_mod(360) }
+  }
+}
+
+fn reading(throw: Throw, knob: Knob) -> Text {
+  match knob {
+    :speed => "{(F64(throw.speed) / 10.0).to_fixed(1)} km/s"
+    :heading => "{throw.heading}°"
+    :spin => spin_reading(throw)
+    :cottage => "starts at {sundial(F64(throw.cottage).to_radians())}"
+  }
+}
+
+fn spin_reading(throw: Throw) -> Text {
+  turns = "{(F64(throw.spin.abs()) / 100.0).to_fixed(2)} turns a year"
+  is_against = throw.spin != 0 and (throw.spin > 0) != throw.is_counterclockwise()
+  if is_against { "{turns}, backspin" } else { turns }
+}
+
+pub view Controls() {
+  <section class="controls panel" aria-label="The throw">
+    <div class="knobs">
+      for knob in Knob.all { <Slider knob={knob}/> }
+    </div>
+  </section>
+}
+
+view Slider(knob: Knob) {
+  live current = setting(game.throw, knob)
+
+  fn set(to: Int) { game.aim(adjusted(game.throw, knob, to)) }
+
+  <div class="knob">
+    <label for="knob-{knob.name}">{knob.label}</label>
+    <span class="reading">{reading(game.throw, knob)}</span>
+    <button class="ghost icon small" aria-label="Decrease {knob.name}" on.click={set(@current - 1)}>
+      <Icon name={icons.minus}/>
+    </button>
+    <input
+      id="knob-{knob.name}"
+      type="range"
+      min={knob.low}
+      max={knob.high}
+      aria-valuetext={reading(game.throw, knob)}
+      value={@current}
+      on.input={set(value)}
+    />
+    <button class="ghost icon small" aria-label="Increase {knob.name}" on.click={set(@current + 1)}>
+      <Icon name={icons.plus}/>
+    </button>
+  </div>
+}
