@@ -5,7 +5,6 @@
 :root {
   --font-heading: "Iowan Old Style", "Palatino Linotype", Palatino, Georgia, "Liberation Serif", serif;
   --radius: 10px;
-  --night: #0b0d1d;
   --panel: #151932;
   --edge: #282e52;
   --mist: #aab4dc;
@@ -14,7 +13,15 @@
   --handle: #7fe3d4;
 }
 
-body { background: var(--night); }
+:root, .dark {
+  --background: #0b0d1d;
+  --card: var(--panel);
+  --popover: var(--panel);
+  --border: var(--edge);
+  --accent: #262c52;
+  --muted: #262c52;
+  --muted-foreground: var(--mist);
+}
 
 .workshop {
   display: grid;

@@ -1,6 +1,7 @@
 // Make the Sun Rise Twice: throw and spin a planet, and see what kind of day it has.
 import ./views/controls { Controls }
 import ./views/orbit_view { OrbitView }
+import ./views/report { Report }
 
 view Page() {
   <div class="workshop dark">
@@ -9,6 +10,7 @@ view Page() {
     </header>
     <main>
       <OrbitView/>
+      <Report/>
       <Controls/>
     </main>
   </div>

@@ -1,9 +1,10 @@
-import test_tabs { css, open_tab }
+import test_tabs { css, wait }
+import ./playing { detail, headline, open_page, set_throw, text_of }
 
 with test_tabs
 
 test "the sliders set the throw, and say what it is" {
-  tab = open_tab("/")
+  tab = open_page()
   tab.type("Speed", "267")
   tab.type("Heading", "90")
   tab.type("Spin", "150")
@@ -14,7 +15,7 @@ test "the sliders set the throw, and say what it is" {
 }
 
 test "a nudge wraps an angle round, but stops at the end of a speed or a spin" {
-  tab = open_tab("/")
+  tab = open_page()
   tab.type("Speed", "500")
   tab.type("Heading", "359")
   tab.type("Spin", "-400")
@@ -25,4 +26,31 @@ test "a nudge wraps an angle round, but stops at the end of a speed or a spin" {
 
   expect tab.texts(css(".reading"))
     == ["50.0 km/s", "0°", "4.00 turns a year, backspin", "starts at 23:56"]
+}
+
+test "a lost planet is reported before any time has passed" {
+  tab = open_page()
+  set_throw(tab, speed: 450)
+  expect headline(tab) == "This throw would escape"
+  tab.click("Throw")
+  expect headline(tab) == "The planet escaped"
+  set_throw(tab, speed: 50)
+  tab.click("Throw")
+  expect headline(tab) == "The planet hit the star"
+  wait(5s)
+  expect detail(tab).starts_with("It earns nothing.")
+}
+
+// This planet's year takes 3 + 1.6 + 4 = 8.6 seconds, and its sun rises a quarter of the way in.
+test "a thrown planet's time passes, until a change to the throw calls it back" {
+  tab = open_page()
+  set_throw(tab)
+  tab.click("Throw")
+  wait(2s)
+  expect headline(tab) == "It's in orbit"
+  wait(1s)
+  expect (headline(tab), detail(tab)) == ("Sunrise in the east", "Year 1, week 13")
+  tab.click("Increase spin")
+  wait(1s)
+  expect headline(tab) == "Ready to throw" and text_of(tab, "#date") == ""
 }

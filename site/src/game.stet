@@ -1,11 +1,50 @@
 // The state of the game, and all that a player can do to it.
+import ./rules/calendar { Tick }
 import ./rules/observe { outcome_of }
 import ./rules/path { path_of }
+import ./rules/planet { Planet }
+import ./rules/playback { Playback }
+import ./rules/record { Event }
 import ./rules/throw { Throw, first_throw }
+import ./draw/frames { each_frame }
+
+pub type Phase = aiming | watching(Playback) | losing(seconds: F64)
 
 pub var throw = first_throw
+pub var phase = Phase.aiming
 
 pub live outcome = outcome_of(@throw)
 pub live path = path_of(@throw)
+pub live planet: Planet? = if @outcome is :seen(planet, _) { planet } else { none }
+pub live events: List<Event> = if @outcome is :seen(_, record) { record.events } else { [] }
 
-pub fn aim(changed: Throw) { @throw = changed }
+pub live is_aiming = @phase is :aiming
+pub live playback: Playback? = if @phase is :watching(playback) { playback } else { none }
+pub live now: Tick = @playback?.now else 0
+
+// Any change calls the planet back, so what's shown always belongs to the throw that's set.
+pub fn aim(changed: Throw) {
+  @throw = changed
+  @phase = :aiming
+}
+
+pub fn launch() {
+  @phase = if @outcome is :lost(_) { :losing(0.0) } else { :watching(Playback()) }
+}
+
+task pass_time {
+  run while @phase is :losing(_) or (@playback?.is_playing else false)
+
+  await each_frame(seconds => advance(seconds))
+}
+
+fn advance(seconds: F64) {
+  if @phase is :losing(so_far) { @phase = :losing(so_far + seconds) }
+  if @planet is some(planet) { change_playback((edit it) => it.advance(planet, seconds)) }
+}
+
+fn change_playback(change: fn(edit Playback)) {
+  var changed = @playback else return
+  change(edit changed)
+  @phase = :watching(changed)
+}

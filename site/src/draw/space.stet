@@ -1,5 +1,7 @@
 // The left half of the split view: the star, the orbit and the planet.
-import ../rules/orbit { star_radius, star_reach }
+import math { pi, tau }
+import ../rules/calendar { Tick, in_years }
+import ../rules/orbit { Loss, star_radius, star_reach }
 import ../rules/path { arc_of }
 import ../rules/planet { Planet }
 import ../rules/throw { Throw, start }
@@ -51,6 +53,37 @@ pub fn Space.draw_aim(self, throw: Throw) {
   @surface.disc(tip, 14.0, handle.faded(0.18))
   @surface.arrow([at, tip], handle)
   draw_globe(@surface, at, @planet_radius(), F64(throw.cottage).to_radians(), 0.0)
+}
+
+// The straight line is the cottage's horizon, so it's day while the star is on the roof's side.
+pub fn Space.draw_flight(self, planet: Planet, now: Tick) {
+  position = planet.orbit.position_at(in_years(now))
+  (at, facing, radius) = (@lens.to_screen(position), planet.facing(now), @planet_radius())
+  doorstep = at + Vector.polar(radius, facing).flipped()
+  along = Vector.polar(3.0 * radius, facing + pi / 2.0).flipped()
+  @surface.line([@lens.origin, at], sunlight.faded(0.25))
+  @surface.line([doorstep - along, doorstep + along], white.faded(0.55))
+  draw_globe(@surface, at, radius, facing, position.angle())
+}
+
+pub fn Space.draw_loss(self, loss: Loss, path: [Vector], seconds: F64) {
+  duration = min(F64(path.size) / 90.0, 2.5)
+  position = path[(seconds / duration * F64(path.size)).to_int_clamped(0, path.size - 1)]
+  at = @lens.to_screen(position)
+  aftermath = (seconds - duration).clamp(0.0, 1.0)
+  if aftermath > 0.0 and loss == :hits_star {
+    @draw_sparks(at, aftermath)
+  } else if aftermath < 1.0 {
+    draw_globe(@surface, at, @planet_radius() * (1.0 - aftermath), 3.0 * seconds, position.angle())
+  }
+}
+
+fn Space.draw_sparks(self, at: Vector, progress: F64) {
+  @surface.glow(at, 40.0 + 160.0 * progress, white.faded(1.0 - progress))
+  for speck in specks[..60] {
+    offset = Vector.polar(120.0 * speck.y * progress.sqrt(), tau * speck.x)
+    @surface.disc(at + offset, 1.0 + 2.0 * speck.size, danger.faded(1.0 - progress))
+  }
 }
 
 // The planet is drawn far too large, so that its cottage can be seen.

@@ -56,6 +56,12 @@ pub fn Orbit.time_of(self, anomaly: F64) -> F64 {
   (@mean_anomaly(anomaly) - @mean_anomaly(@first_anomaly)) / tau
 }
 
+// How fast the planet is going round the star, in turns a year.
+pub fn Orbit.rate_at(self, years: F64) -> F64 {
+  distance = 1.0 - @eccentricity * @anomaly_at(years).cos()
+  (1.0 - @eccentricity.powi(2)).sqrt() / distance.powi(2)
+}
+
 // The anomaly from 0 to pi at which the planet goes round the star at this many turns a year. It's
 // none if the planet is always faster than that, or always slower.
 pub fn Orbit.anomaly_with_rate(self, turns_a_year: F64) -> F64? {

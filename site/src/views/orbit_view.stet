@@ -3,7 +3,8 @@ import ../draw/camera { Camera }
 import ../draw/space { Space }
 import ../draw/surface { Surface }
 import ../game
-import ./frames { animate }
+import ../rules/calendar { date }
+import ../draw/frames { animate }
 
 live framing = Camera.framing(game.throw, game.path)
 var camera = @framing
@@ -17,7 +18,11 @@ fn draw(surface: Surface, seconds: F64) {
     :lost(_) => space.draw_doomed_path(game.path)
   }
 
-  space.draw_aim(game.throw)
+  match (game.phase, game.outcome) {
+    (:watching(playback), :seen(planet, _)) => space.draw_flight(planet, playback.now)
+    (:losing(so_far), :lost(loss)) => space.draw_loss(loss, game.path, so_far)
+    else => space.draw_aim(game.throw)
+  }
 }
 
 pub view OrbitView() {
@@ -28,6 +33,9 @@ pub view OrbitView() {
       aria-label="The planet's path past its star"
       on.mount={await animate(element, (surface, seconds) => draw(surface, seconds))}
     ></canvas>
-    <figcaption>"From space"</figcaption>
+    <figcaption>
+      <span>"From space"</span>
+      if game.playback is some(playback) { <span id="date">{date(playback.now)}</span> }
+    </figcaption>
   </figure>
 }

@@ -1,5 +1,5 @@
 import browser
-import ../draw/surface { Surface }
+import ./surface { Surface }
 
 // Draws on every frame, and passes the seconds since the one before.
 pub fn animate(canvas: HTMLCanvasElement, draw: fn(Surface, F64)) {

@@ -1,0 +1,27 @@
+// Steps that the page's tests share.
+import test_tabs { BrowserTab, css, open_tab }
+
+pub fn open_page(address: Str = "/") -> BrowserTab {
+  tab = open_tab(address)
+  tab.set_frame_rate(4)
+  tab
+}
+
+pub fn set_throw(
+  tab: BrowserTab,
+  speed: Int = 300,
+  heading: Int = 90,
+  spin: Int = 200,
+  cottage: Int = 0,
+) {
+  tab.type("Speed", "{speed}")
+  tab.type("Heading", "{heading}")
+  tab.type("Spin", "{spin}")
+  tab.type("Cottage", "{cottage}")
+}
+
+pub fn text_of(tab: BrowserTab, selector: Str) -> Text { tab.texts(css(selector)).join(" | ") }
+
+pub fn headline(tab: BrowserTab) -> Text { text_of(tab, ".report strong") }
+pub fn detail(tab: BrowserTab) -> Text { text_of(tab, ".report p span") }
+pub fn readings(tab: BrowserTab) -> Text { text_of(tab, ".reading") }

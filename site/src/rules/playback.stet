@@ -1,0 +1,41 @@
+// How far through its three years a planet has been watched. The record is complete from the moment
+// of the throw, so neither the frame rate nor any skipping about can change it.
+import ./calendar { Tick, in_years, last_tick, nearest_tick }
+import ./planet { Planet }
+
+pub type Playback { pub readonly now: Tick, pub readonly seen: Tick, pub readonly is_playing: Bool }
+  claim @now <= @seen
+  claim if @is_playing { @now < last_tick }
+
+pub fn Playback.new() -> Playback { Playback { now: 0, seen: 0, is_playing: true } }
+
+pub fn Playback.is_complete(self) -> Bool { @seen == last_tick }
+
+pub fn Playback.advance(edit self, planet: Planet, seconds: F64) {
+  if @is_playing {
+    @move_to(nearest_tick(in_years(@now) + seconds / seconds_a_year(planet, @now)))
+  }
+}
+
+pub fn Playback.pause_at(edit self, tick: Tick) {
+  @is_playing = false
+  @move_to(tick)
+}
+
+// Playing from the very end starts over.
+pub fn Playback.toggle(edit self) {
+  if @now == last_tick { @now = 0 }
+  @is_playing = not @is_playing
+}
+
+fn Playback.move_to(edit self, tick: Tick) {
+  @now = tick
+  @seen = max(@seen, tick)
+  if tick == last_tick { @is_playing = false }
+}
+
+// Time slows down near the star, where the strange things would otherwise be over in a blink.
+fn seconds_a_year(planet: Planet, now: Tick) -> F64 {
+  haste = planet.orbit.rate_at(in_years(now)).pow(1.5)
+  3.0 + F64(planet.throw.spin.abs()) / 125.0 + min(4.0 * haste, 60.0)
+}

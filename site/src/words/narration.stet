@@ -1,0 +1,37 @@
+// What the page says about a throw, before it and while it plays out.
+import ../rules/orbit { Loss }
+import ../rules/planet { Planet, sundial }
+import ../rules/record { Sight }
+
+pub fn describe(sight: Sight) -> Text {
+  match sight {
+    :sunrise(side) => "Sunrise in the {side.name}"
+    :sunset(side) => "Sunset in the {side.name}"
+    :noon_begins => "Noon begins"
+    :noon_ends => "Noon ends"
+    :turn(toward) => "The sun stops and turns {toward.name}"
+  }
+}
+
+pub table loss_report(loss: Loss) -> Str {
+  :escapes   => "The planet escaped"
+  :hits_star => "The planet hit the star"
+}
+
+pub table loss_warning(loss: Loss) -> Str {
+  :escapes   => "This throw would escape"
+  :hits_star => "This throw would hit the star"
+}
+
+pub table loss_advice(loss: Loss) -> Str {
+  :escapes   => "Throw it more gently, to keep it within the star's reach."
+  :hits_star => "Give it more sideways speed, so that it falls past the star."
+}
+
+pub fn forecast(planet: Planet) -> Text {
+  [first, second, ..] = planet.turns()
+    else return "This sun will never turn back. For that, the planet has to swing round the star faster than it spins, but only for part of the year."
+
+  (from, to) = (sundial(planet.sun_angle(first.at)), sundial(planet.sun_angle(second.at)))
+  "By the sundial, the sun will first turn at {from}, and turn again at {to}."
+}
