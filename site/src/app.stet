@@ -2,6 +2,7 @@
 import ./views/controls { Controls }
 import ./views/orbit_view { OrbitView }
 import ./views/report { Report }
+import ./views/sky_view { SkyView }
 
 view Page() {
   <div class="workshop dark">
@@ -10,6 +11,7 @@ view Page() {
     </header>
     <main>
       <OrbitView/>
+      <SkyView/>
       <Report/>
       <Controls/>
     </main>

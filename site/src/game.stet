@@ -4,6 +4,7 @@ import ./rules/observe { outcome_of }
 import ./rules/path { path_of }
 import ./rules/planet { Planet }
 import ./rules/playback { Playback }
+import ./rules/pose { Pose }
 import ./rules/record { Event }
 import ./rules/throw { Throw, first_throw }
 import ./draw/frames { each_frame }
@@ -21,6 +22,12 @@ pub live events: List<Event> = if @outcome is :seen(_, record) { record.events }
 pub live is_aiming = @phase is :aiming
 pub live playback: Playback? = if @phase is :watching(playback) { playback } else { none }
 pub live now: Tick = @playback?.now else 0
+
+pub live pose = match (@phase, @planet) {
+  (:watching(playback), some(planet)) => Pose.in_orbit(planet, playback.now)
+  (:losing(seconds), _) => Pose.doomed(@throw, @path, seconds)
+  else => Pose.in_hand(@throw)
+}
 
 // Any change calls the planet back, so what's shown always belongs to the throw that's set.
 pub fn aim(changed: Throw) {

@@ -1,5 +1,5 @@
 // Steps that the page's tests share.
-import test_tabs { BrowserTab, css, open_tab }
+import test_tabs { BrowserTab, TestColor, css, open_tab }
 
 pub fn open_page(address: Str = "/") -> BrowserTab {
   tab = open_tab(address)
@@ -25,3 +25,9 @@ pub fn text_of(tab: BrowserTab, selector: Str) -> Text { tab.texts(css(selector)
 pub fn headline(tab: BrowserTab) -> Text { text_of(tab, ".report strong") }
 pub fn detail(tab: BrowserTab) -> Text { text_of(tab, ".report p span") }
 pub fn readings(tab: BrowserTab) -> Text { text_of(tab, ".reading") }
+
+// `across` and `down` are fractions of the canvas's size.
+pub fn color_in(tab: BrowserTab, canvas: Str, across: F64, down: F64) -> TestColor {
+  box = tab.bounding_box(css(canvas))
+  tab.color_at(css(canvas), across * box.width, down * box.height)
+}

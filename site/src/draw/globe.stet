@@ -1,6 +1,7 @@
 // The planet from above its pole, with the cottage standing on its equator.
 import browser
 import math { pi }
+import ../rules/pose { Pose }
 import ../rules/vector { Vector }
 import ./color { hex, sunlight }
 import ./surface { Surface }
@@ -11,22 +12,17 @@ const land = [
   (-0.62, -0.1, 0.17), (0.55, 0.3, 0.2), (0.66, 0.06, 0.14), (0.2, 0.74, 0.11),
 ]
 
-// `facing` is the cottage's direction in space, and `midnight` is the one away from the star.
-pub fn draw_globe(surface: Surface, at: Vector, radius: F64, facing: F64, midnight: F64) {
+pub fn draw_globe(surface: Surface, at: Vector, radius: F64, pose: Pose) {
+  tilt = pi / 2.0 - pose.facing
   surface.glow(at, radius * 2.0, hex(0x6fb8ff).faded(0.8))
   surface.disc(at, radius, hex(0x3f93d8))
-  surface.place(at, radius, pi / 2.0 - facing, () => {
+  surface.place(at, radius, tilt, () => {
     for (x, y, size) in land { surface.disc(Vector(x, y), size, hex(0x7cc27a)) }
     surface.disc(Vector {}, 0.17, hex(0xf2f8ff))
   })
 
-  surface.place(at, radius, -midnight, () => draw_night_side(surface))
-  surface.place(
-    at,
-    radius,
-    pi / 2.0 - facing,
-    () => draw_cottage(surface, (facing - midnight).cos() > 0.0),
-  )
+  surface.place(at, radius, -pose.position.angle(), () => draw_night_side(surface))
+  surface.place(at, radius, tilt, () => draw_cottage(surface, pose.sun_height() < 0.0))
 }
 
 fn draw_night_side(surface: Surface) {

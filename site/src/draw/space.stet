@@ -1,9 +1,9 @@
 // The left half of the split view: the star, the orbit and the planet.
 import math { pi, tau }
-import ../rules/calendar { Tick, in_years }
 import ../rules/orbit { Loss, star_radius, star_reach }
 import ../rules/path { arc_of }
 import ../rules/planet { Planet }
+import ../rules/pose { Pose }
 import ../rules/throw { Throw, start }
 import ../rules/vector { Vector }
 import ./camera { Lens, arrow_tip }
@@ -52,29 +52,27 @@ pub fn Space.draw_aim(self, throw: Throw) {
   (at, tip) = (@lens.to_screen(start), @lens.to_screen(arrow_tip(throw)))
   @surface.disc(tip, 14.0, handle.faded(0.18))
   @surface.arrow([at, tip], handle)
-  draw_globe(@surface, at, @planet_radius(), F64(throw.cottage).to_radians(), 0.0)
+  draw_globe(@surface, at, @planet_radius(), Pose.in_hand(throw))
 }
 
 // The straight line is the cottage's horizon, so it's day while the star is on the roof's side.
-pub fn Space.draw_flight(self, planet: Planet, now: Tick) {
-  position = planet.orbit.position_at(in_years(now))
-  (at, facing, radius) = (@lens.to_screen(position), planet.facing(now), @planet_radius())
-  doorstep = at + Vector.polar(radius, facing).flipped()
-  along = Vector.polar(3.0 * radius, facing + pi / 2.0).flipped()
+pub fn Space.draw_flight(self, pose: Pose) {
+  (at, radius) = (@lens.to_screen(pose.position), @planet_radius())
+  doorstep = at + Vector.polar(radius, pose.facing).flipped()
+  along = Vector.polar(3.0 * radius, pose.facing + pi / 2.0).flipped()
   @surface.line([@lens.origin, at], sunlight.faded(0.25))
   @surface.line([doorstep - along, doorstep + along], white.faded(0.55))
-  draw_globe(@surface, at, radius, facing, position.angle())
+  draw_globe(@surface, at, radius, pose)
 }
 
-pub fn Space.draw_loss(self, loss: Loss, path: [Vector], seconds: F64) {
-  duration = min(F64(path.size) / 90.0, 2.5)
-  position = path[(seconds / duration * F64(path.size)).to_int_clamped(0, path.size - 1)]
-  at = @lens.to_screen(position)
-  aftermath = (seconds - duration).clamp(0.0, 1.0)
+// `aftermath` is the seconds since the planet reached the end of its path.
+pub fn Space.draw_loss(self, loss: Loss, pose: Pose, aftermath: F64) {
+  at = @lens.to_screen(pose.position)
+  if aftermath >= 1.0 { return }
   if aftermath > 0.0 and loss == :hits_star {
     @draw_sparks(at, aftermath)
-  } else if aftermath < 1.0 {
-    draw_globe(@surface, at, @planet_radius() * (1.0 - aftermath), 3.0 * seconds, position.angle())
+  } else {
+    draw_globe(@surface, at, @planet_radius() * min(1.0 - aftermath, 1.0), pose)
   }
 }
 

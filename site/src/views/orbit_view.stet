@@ -4,6 +4,7 @@ import ../draw/space { Space }
 import ../draw/surface { Surface }
 import ../game
 import ../rules/calendar { date }
+import ../rules/pose { seconds_to_lose }
 import ../draw/frames { animate }
 
 live framing = Camera.framing(game.throw, game.path)
@@ -19,8 +20,9 @@ fn draw(surface: Surface, seconds: F64) {
   }
 
   match (game.phase, game.outcome) {
-    (:watching(playback), :seen(planet, _)) => space.draw_flight(planet, playback.now)
-    (:losing(so_far), :lost(loss)) => space.draw_loss(loss, game.path, so_far)
+    (:watching(_), _) => space.draw_flight(game.pose)
+    (:losing(so_far), :lost(loss)) =>
+      space.draw_loss(loss, game.pose, so_far - seconds_to_lose(game.path))
     else => space.draw_aim(game.throw)
   }
 }

@@ -1,0 +1,35 @@
+import browser
+import ../draw/frames { animate }
+import ../draw/island { draw_island }
+import ../draw/sky { Sky }
+import ../draw/surface { Surface }
+import ../game
+import ../rules/planet { sundial }
+
+var scenery_seconds = 0.0
+
+live is_day = game.pose.sun_height() >= 0.0
+
+fn draw(surface: Surface, seconds: F64) {
+  if not Window.matches_media("(prefers-reduced-motion: reduce)") { @scenery_seconds += seconds }
+  sky = Sky(surface, game.pose, @scenery_seconds)
+  sky.draw()
+  draw_island(sky)
+}
+
+pub view SkyView() {
+  <figure class="picture">
+    <canvas
+      id="sky"
+      role="img"
+      aria-label={if @is_day { "The cottage by day" } else { "The cottage by night" }}
+      on.mount={await animate(element, (surface, seconds) => draw(surface, seconds))}
+    ></canvas>
+    <figcaption>
+      <span>"From the cottage"</span>
+      if game.phase is not :losing(_) {
+        <span id="sundial">"Sundial {sundial(game.pose.sun_angle())}"</span>
+      }
+    </figcaption>
+  </figure>
+}

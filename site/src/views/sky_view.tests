@@ -1,0 +1,38 @@
+import test_tabs { BrowserTab, css, wait }
+import ../playing { color_in, open_page, set_throw, text_of }
+
+with test_tabs
+
+fn has_sun_at(tab: BrowserTab, across: F64, down: F64) -> Bool {
+  color = color_in(tab, "#sky", across, down)
+  color.r > 245 and color.g > 225 and color.b > 190
+}
+
+// At the distance of the throw, the sun's arch is 0.39 of the width across and 0.52 of the height.
+test "the sun is drawn where the sundial says" {
+  tab = open_page()
+  for (cottage, time, expected) in [
+    (120, "08:00", [true, false, false]),
+    (180, "12:00", [false, true, false]),
+    (240, "16:00", [false, false, true]),
+    (0, "00:00", [false, false, false]),
+  ] {
+    set_throw(tab, cottage: cottage)
+    wait(500ms)
+    expect text_of(tab, "#sundial") == "Sundial {time}"
+    expect [has_sun_at(tab, 0.15, 0.37), has_sun_at(tab, 0.5, 0.1), has_sun_at(tab, 0.85, 0.37)]
+      == expected
+  }
+}
+
+test "the sky follows the planet from night into day" {
+  tab = open_page()
+  set_throw(tab)
+  tab.click("Throw")
+  wait(500ms)
+  expect tab.name_of(css("#sky")) == "The cottage by night"
+  expect color_in(tab, "#sky", 0.02, 0.02).b < 60
+  wait(4s)
+  expect tab.name_of(css("#sky")) == "The cottage by day"
+  expect color_in(tab, "#sky", 0.02, 0.02).b > 180
+}
