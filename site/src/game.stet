@@ -7,6 +7,7 @@ import ./rules/playback { Playback }
 import ./rules/pose { Pose }
 import ./rules/record { Event }
 import ./rules/throw { Throw, first_throw }
+import ./rules/track { Sample, track_of }
 import ./draw/frames { each_frame }
 
 pub type Phase = aiming | watching(Playback) | losing(seconds: F64)
@@ -17,6 +18,7 @@ pub var phase = Phase.aiming
 pub live outcome = outcome_of(@throw)
 pub live path = path_of(@throw)
 pub live planet: Planet? = if @outcome is :seen(planet, _) { planet } else { none }
+pub live track: List<Sample> = if @planet is some(planet) { track_of(planet) } else { [] }
 pub live events: List<Event> = if @outcome is :seen(_, record) { record.events } else { [] }
 
 pub live is_aiming = @phase is :aiming

@@ -31,3 +31,6 @@ pub fn color_in(tab: BrowserTab, canvas: Str, across: F64, down: F64) -> TestCol
   box = tab.bounding_box(css(canvas))
   tab.color_at(css(canvas), across * box.width, down * box.height)
 }
+
+// Pink marks a sun that's running backward.
+pub fn is_pink(color: TestColor) -> Bool { color.r > 200 and color.g < 130 and 130 < color.b < 200 }

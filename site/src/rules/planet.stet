@@ -45,6 +45,11 @@ pub fn Planet.backward_stretch(self) -> (F64, F64)? {
   if @spin_with_orbit() >= 1.0 { (-anomaly, anomaly) } else { (anomaly, tau - anomaly) }
 }
 
+pub fn Planet.is_sun_backward(self, tick: Tick) -> Bool {
+  outruns_spin = @orbit.rate_at(in_years(tick)) > @spin_with_orbit()
+  @backward_stretch() is not none and outruns_spin == (@spin_with_orbit() >= 1.0)
+}
+
 fn Planet.spin_with_orbit(self) -> F64 { @orbit.sense * F64(@throw.spin) / 100.0 }
 
 // The time that a sundial would show, if it worked at night too.

@@ -3,6 +3,7 @@ import ../draw/frames { animate }
 import ../draw/island { draw_island }
 import ../draw/sky { Sky }
 import ../draw/surface { Surface }
+import ../draw/trail { draw_forecast, draw_wake }
 import ../game
 import ../rules/planet { sundial }
 
@@ -15,6 +16,7 @@ fn draw(surface: Surface, seconds: F64) {
   sky = Sky(surface, game.pose, @scenery_seconds)
   sky.draw()
   draw_island(sky)
+  if game.is_aiming { draw_forecast(sky, game.track) } else { draw_wake(sky, game.track, game.now) }
 }
 
 pub view SkyView() {

@@ -1,5 +1,5 @@
 import test_tabs { BrowserTab, css, wait }
-import ../playing { color_in, open_page, set_throw, text_of }
+import ../playing { color_in, detail, is_pink, open_page, set_throw, text_of }
 
 with test_tabs
 
@@ -35,4 +35,16 @@ test "the sky follows the planet from night into day" {
   wait(4s)
   expect tab.name_of(css("#sky")) == "The cottage by day"
   expect color_in(tab, "#sky", 0.02, 0.02).b > 180
+}
+
+// By Kepler's equation, this sun swings 24.4 degrees either side of where it is at half a year.
+test "the forecast marks where the sun will double back, and says so" {
+  tab = open_page()
+  set_throw(tab, speed: 230, spin: 150, cottage: 90)
+  wait(500ms)
+  expect detail(tab) == "By the sundial, the sun will first turn at 13:38, and turn again at 10:22."
+  expect is_pink(color_in(tab, "#sky", 0.5, 0.23))
+  tab.type("Cottage", "270")
+  wait(500ms)
+  expect not is_pink(color_in(tab, "#sky", 0.5, 0.23))
 }
