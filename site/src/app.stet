@@ -3,6 +3,7 @@ import ./views/controls { Controls }
 import ./views/orbit_view { OrbitView }
 import ./views/report { Report }
 import ./views/sky_view { SkyView }
+import ./views/timeline { Timeline }
 
 view Page() {
   <div class="workshop dark">
@@ -14,6 +15,7 @@ view Page() {
       <SkyView/>
       <Report/>
       <Controls/>
+      <Timeline/>
     </main>
   </div>
 }

@@ -14,6 +14,7 @@ pub type Phase = aiming | watching(Playback) | losing(seconds: F64)
 
 pub var throw = first_throw
 pub var phase = Phase.aiming
+pub var is_fast = false
 
 pub live outcome = outcome_of(@throw)
 pub live path = path_of(@throw)
@@ -24,6 +25,9 @@ pub live events: List<Event> = if @outcome is :seen(_, record) { record.events }
 pub live is_aiming = @phase is :aiming
 pub live playback: Playback? = if @phase is :watching(playback) { playback } else { none }
 pub live now: Tick = @playback?.now else 0
+pub live seen: Tick = @playback?.seen else 0
+pub live is_playing = @playback?.is_playing else false
+pub live events_seen = @events.filter(event => event.at <= @seen)
 
 pub live pose = match (@phase, @planet) {
   (:watching(playback), some(planet)) => Pose.in_orbit(planet, playback.now)
@@ -41,15 +45,22 @@ pub fn launch() {
   @phase = if @outcome is :lost(_) { :losing(0.0) } else { :watching(Playback()) }
 }
 
+pub fn pause_at(tick: Tick) { change_playback((edit it) => it.pause_at(tick)) }
+pub fn toggle_playing() { change_playback((edit it) => it.toggle()) }
+pub fn toggle_fast() { @is_fast = not @is_fast }
+
 task pass_time {
-  run while @phase is :losing(_) or (@playback?.is_playing else false)
+  run while @phase is :losing(_) or @is_playing
 
   await each_frame(seconds => advance(seconds))
 }
 
 fn advance(seconds: F64) {
   if @phase is :losing(so_far) { @phase = :losing(so_far + seconds) }
-  if @planet is some(planet) { change_playback((edit it) => it.advance(planet, seconds)) }
+  haste = if @is_fast { 4.0 } else { 1.0 }
+  if @planet is some(planet) {
+    change_playback((edit it) => it.advance(planet, haste * seconds))
+  }
 }
 
 fn change_playback(change: fn(edit Playback)) {

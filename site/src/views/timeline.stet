@@ -1,0 +1,126 @@
+// What the cottage has seen so far, as a picture and as a list, with the buttons that move time.
+import browser
+import icons { Icon }
+import ../draw/chart { draw_chart, tick_at }
+import ../draw/frames { animate }
+import ../draw/surface { Surface }
+import ../game
+import ../rules/calendar { date, last_tick, ticks_per_week }
+import ../rules/record { Sight }
+import ../rules/track { between }
+import ../rules/vector { Vector }
+import ../words/narration { describe }
+
+pub view Timeline() {
+  <section class="timeline panel" aria-label="Timeline">
+    <header><h2>"What the cottage saw"</h2> <Transport/></header>
+    <Chart/>
+    <Diary/>
+  </section>
+}
+
+view Transport() {
+  live is_idle = game.playback is none
+  live play_label = if game.is_playing { "Pause" } else { "Play" }
+
+  <button
+    class="ghost icon small"
+    aria-label={@play_label}
+    data-tip={@play_label}
+    disabled={@is_idle}
+    on.click={game.toggle_playing()}
+  >
+    <Icon name={if game.is_playing { icons.pause } else { icons.play }}/>
+  </button>
+  <button
+    class="ghost icon small"
+    aria-label="Fast forward"
+    data-tip="Four times as fast"
+    aria-pressed={game.is_fast}
+    on.click={game.toggle_fast()}
+  >
+    <Icon name={icons.fast_forward}/>
+  </button>
+}
+
+fn draw(surface: Surface) {
+  draw_chart(surface, between(game.track, 0, game.seen), game.events_seen, game.playback?.now)
+}
+
+fn scrub(event: PointerEvent) {
+  game.pause_at(tick_at(Vector(event.x, event.y), Vector(event.width, event.height)))
+}
+
+fn step(weeks: Int) {
+  game.pause_at((game.now + weeks * ticks_per_week).clamp(0, last_tick))
+}
+
+view Chart() {
+  var is_scrubbing = false
+
+  <canvas
+    id="chart"
+    role="slider"
+    tabindex="0"
+    aria-label="Time"
+    aria-disabled={game.playback is none}
+    aria-valuemax={last_tick / ticks_per_week}
+    aria-valuenow={game.now / ticks_per_week}
+    aria-valuetext={date(game.now)}
+    on.keydown.left.prevent={step(-1)}
+    on.keydown.right.prevent={step(1)}
+    on.pointerdown={
+      @is_scrubbing = event.button == 0
+
+      // A finger that lands here may only be scrolling the page.
+      if @is_scrubbing and not event.touch { scrub(event) }
+    }
+    on.pointermove={
+      if @is_scrubbing and (not event.touch or event.dx.abs() > event.dy.abs()) { scrub(event) }
+    }
+    on.pointerup={
+      if @is_scrubbing { scrub(event) }
+      @is_scrubbing = false
+    }
+    on.pointercancel={@is_scrubbing = false}
+    on.mount={await animate(element, (surface, _) => draw(surface))}
+  ></canvas>
+}
+
+fn icon_for(sight: Sight) -> icons.Drawing {
+  match sight {
+    :sunrise(_) => icons.sunrise
+    :sunset(_) => icons.sunset
+    :noon_begins => icons.sun
+    :noon_ends => icons.sun_dim
+    :turn(:east) => icons.undo_2
+    :turn(:west) => icons.redo_2
+  }
+}
+
+view Diary() {
+  live latest = game.events_seen.find_last_where(entry => entry.at <= game.now)
+
+  if game.events_seen.is_empty() {
+    <p class="muted">
+      match game.phase {
+        :aiming => "Throw the planet, and every sunrise, noon and sunset will be written here."
+        :losing(_) => "A lost planet leaves no record."
+        :watching(_) => "The sun hasn't risen, set or turned."
+      }
+    </p>
+    return
+  }
+
+  <ol class="diary" aria-label="Events" follow={0}>
+    for i, entry in game.events_seen key i {
+      <li class.sunrise={entry.is_sunrise()} class.turn={entry.sight is :turn(_)}>
+        <button class="plain" aria-current={@latest == i} on.click={game.pause_at(entry.at)}>
+          <Icon name={icon_for(entry.sight)}/>
+          "{describe(entry.sight)} "
+          <small>{date(entry.at)}</small>
+        </button>
+      </li>
+    }
+  </ol>
+}
