@@ -1,0 +1,71 @@
+// Why a commission wasn't met, in words that help with the next throw. These never decide a
+// verdict.
+import ../rules/calendar { date, weeks }
+import ../rules/commissions { Commission, lingering_percent }
+import ../rules/findings { crossings, dawns_by_year, double_within, rises_twice, spans }
+import ../rules/record { Event }
+
+pub fn shortfall(commission: Commission, events: [Event]) -> Text {
+  if not events.any(event => event.is_sunrise()) { return "The cottage never saw a sunrise." }
+
+  match commission {
+    :double_sunrise => about_double_sunrise(events)
+    :two_dawns => about_dawns(events)
+    :lingering_noon => about_longest_noon(events)
+    :western_dawn => about_lapse(events, findings.first_eastern_dawn(events), "rose in the east")
+    :shy_sun => about_lapse(events, findings.first_noon(events), "stood overhead")
+    :endless_day => about_endless_day(events)
+    :three_noons => about_noon_count(events)
+    :encore => about_encore(events)
+  }
+}
+
+fn about_double_sunrise(events: [Event]) -> Text {
+  seen = crossings(events)
+  for i in 2..seen.size {
+    if rises_twice(seen[i - 2], seen[i - 1], seen[i]) {
+      gap = weeks(seen[i].at - seen[i - 2].at)
+      return "The sun rose twice, but {gap} apart. The limit is {weeks(double_within)}."
+    }
+  }
+
+  if not events.any(event => event.sight is :turn(_)) { return "The sun never turned back." }
+  "The sun turned back, but never undid a sunrise. Try moving the cottage."
+}
+
+fn about_dawns(events: [Event]) -> Text {
+  counts = dawns_by_year(events)
+  "The three years had {counts[0]}, {counts[1]} and {counts[2]} sunrises."
+}
+
+fn about_lapse(events: [Event], lapse: Event?, deed: Str) -> Text {
+  if lapse is some(event) { "The sun {deed} in {date(event.at)}." } else { about_dawns(events) }
+}
+
+fn about_longest_noon(events: [Event]) -> Text {
+  var shares = List<Int>()
+  for day in spans(events, :day) {
+    for noon in spans(events, :noon) {
+      if day.holds(noon) { shares.push(100 * noon.length(events) / day.length(events)) }
+    }
+  }
+
+  best = shares.max() else return "There was no noon between a sunrise and a sunset."
+  "The best noon filled {best}% of its day. The order was for {lingering_percent}%."
+}
+
+fn about_endless_day(events: [Event]) -> Text {
+  last = events.last_where(event => event.is_crossing()) else panic("there was a sunrise")
+  if last.is_sunset() { return "The sun set in {date(last.at)}." }
+  "The last sunrise came too late, in {date(last.at)}."
+}
+
+fn about_noon_count(events: [Event]) -> Text {
+  most = findings.most_noons_in_a_day(events) else return "No day ran from a sunrise to a sunset."
+  "The best day had {most.with_noun("noon", "noons")}."
+}
+
+fn about_encore(events: [Event]) -> Text {
+  if not Commission.double_sunrise.is_met(events) { return about_double_sunrise(events) }
+  "There was a double sunrise, but that day didn't end in a double sunset."
+}
