@@ -39,6 +39,8 @@
 h1 { margin: 0 auto 0 0; font-size: 1.75rem; font-weight: 500; }
 h1 em { color: var(--sunlight); }
 
+.purse { display: flex; align-items: center; gap: 6px; margin: 0 8px 0 0; color: var(--sunlight); font-size: 0.9rem; }
+
 main {
   grid-area: main;
   display: grid;

@@ -1,6 +1,10 @@
 // Make the Sun Rise Twice: throw and spin a planet, and see what kind of day it has.
+import icons { Icon }
+import ./game
+import ./rules/commissions { all_fees }
 import ./views/controls { Controls }
 import ./views/orbit_view { OrbitView }
+import ./views/order_book { OrderBook }
 import ./views/report { Report }
 import ./views/sky_view { SkyView }
 import ./views/timeline { Timeline }
@@ -9,7 +13,9 @@ view Page() {
   <div class="workshop dark">
     <header>
       <h1>"Make the Sun Rise " <em>"Twice"</em></h1>
+      <p class="purse"><Icon name={icons.crown}/>"{game.ledger.crowns()} of {all_fees} crowns"</p>
     </header>
+    <OrderBook/>
     <main>
       <OrbitView/>
       <SkyView/>

@@ -1,5 +1,8 @@
 // The state of the game, and all that a player can do to it.
-import ./rules/calendar { Tick }
+import storage
+import ./rules/calendar { Tick, last_tick }
+import ./rules/commissions { Commission }
+import ./rules/ledger { Ledger }
 import ./rules/observe { outcome_of }
 import ./rules/path { path_of }
 import ./rules/planet { Planet }
@@ -12,9 +15,16 @@ import ./draw/frames { each_frame }
 
 pub type Phase = aiming | watching(Playback) | losing(seconds: F64)
 
+pub var commission = Commission.double_sunrise
 pub var throw = first_throw
 pub var phase = Phase.aiming
 pub var is_fast = false
+
+// Whether the throw that's being watched is the one that earned the fee.
+pub var has_earned = false
+
+live saved = storage.slot("ledger", Ledger())
+pub live ledger = @saved.value
 
 pub live outcome = outcome_of(@throw)
 pub live path = path_of(@throw)
@@ -41,8 +51,19 @@ pub fn aim(changed: Throw) {
   @phase = :aiming
 }
 
+pub fn choose(chosen: Commission) {
+  if chosen != @commission { @phase = :aiming }
+  @commission = chosen
+}
+
 pub fn launch() {
+  @has_earned = false
   @phase = if @outcome is :lost(_) { :losing(0.0) } else { :watching(Playback()) }
+}
+
+pub fn replay(earlier: Throw) {
+  aim(earlier)
+  launch()
 }
 
 pub fn pause_at(tick: Tick) { change_playback((edit it) => it.pause_at(tick)) }
@@ -65,6 +86,12 @@ fn advance(seconds: F64) {
 
 fn change_playback(change: fn(edit Playback)) {
   var changed = @playback else return
+  was_complete = changed.is_complete()
   change(edit changed)
   @phase = :watching(changed)
+  if changed.is_complete() and not was_complete { settle(@commission, @throw) }
+}
+
+fn settle(ordered: Commission, thrown: Throw) {
+  @has_earned = @saved.change(it => it.settle(ordered, thrown))
 }

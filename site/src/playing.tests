@@ -34,3 +34,10 @@ pub fn color_in(tab: BrowserTab, canvas: Str, across: F64, down: F64) -> TestCol
 
 // Pink marks a sun that's running backward.
 pub fn is_pink(color: TestColor) -> Bool { color.r > 200 and color.g < 130 and 130 < color.b < 200 }
+
+pub fn choose(tab: BrowserTab, title: Str) { tab.click(css("[role=tab]", showing: title)) }
+
+pub fn throw_and_skip(tab: BrowserTab) {
+  tab.click("Throw")
+  tab.click("Skip to the verdict")
+}

@@ -18,6 +18,7 @@ pub table Commission | title: Str              | fee: u16 {
 
 pub Commission is Json
 
+pub const all_fees = Commission.all.sum(commission => Int(commission.fee))
 pub const lingering_percent = 40
 
 pub fn Commission.is_met(self, events: [Event]) -> Bool {

@@ -29,6 +29,12 @@ pub fn Ledger.winning_throw(self, commission: Commission) -> Throw? {
   @awards.first_where(award => award.commission == commission)?.throw
 }
 
+// The first commission after this one that's still open, going round to the start if need be.
+pub fn Ledger.next_open(self, after: Commission) -> Commission? {
+  open = Commission.all.filter(commission => not @has_paid(commission))
+  open.min_by(commission => (Int(commission) <= Int(after), Int(commission)))
+}
+
 // Returns whether the throw has earned the commission's fee.
 pub fn Ledger.settle(edit self, commission: Commission, throw: Throw) -> Bool {
   claim result

@@ -3,6 +3,8 @@
 .report strong { display: block; font: 500 1.25rem / 1.25 var(--font-heading); }
 .report span { display: block; color: var(--mist); font-size: 0.875rem; line-height: 1.3; }
 
+.next { min-width: 10rem; min-height: 2.6rem; font-weight: 600; }
+
 .tone-good { border-color: var(--sunlight); background: linear-gradient(100deg, #4a3820, var(--panel) 70%); }
 .tone-good strong { color: var(--sunlight); }
 .tone-bad { border-color: #8a4a3c; }

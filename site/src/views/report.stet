@@ -1,12 +1,16 @@
 // The bar under the split view, which says how the throw is going and offers the next step.
-import icons { Icon }
 import ../game
-import ../rules/calendar { date }
+import ../rules/calendar { date, last_tick }
 import ../words/narration
+import ../words/orders { order_for }
+import ../words/remarks { shortfall }
 
 type Tone = plain | good | bad
 
 data Message { tone: Tone = :plain, headline: Text, detail: Text }
+
+live is_over = game.now == last_tick
+live is_met = game.commission.is_met(game.events)
 
 live message = match game.outcome {
   :lost(loss) if game.is_aiming => Message {
@@ -23,7 +27,7 @@ live message = match game.outcome {
     headline: "Ready to throw",
     detail: narration.forecast(planet),
   }
-  :seen(_, _) => commentary()
+  :seen(_, _) => if @is_over { verdict() } else { commentary() }
 }
 
 fn commentary() -> Message {
@@ -36,15 +40,68 @@ fn commentary() -> Message {
   }
 }
 
+fn verdict() -> Message {
+  if not @is_met {
+    return Message {
+      tone: :bad,
+      headline: "Not the day that was ordered",
+      detail: shortfall(game.commission, game.events),
+    }
+  }
+
+  payment = if game.has_earned {
+    "You earn {game.commission.fee} crowns."
+  } else {
+    "You've already been paid for this one."
+  }
+
+  is_last = game.has_earned and game.ledger.next_open(game.commission) is none
+  Message {
+    tone: :good,
+    headline: if is_last { "That's every commission fulfilled!" } else { "Commission fulfilled" },
+    detail: "“{order_for(game.commission).thanks}” {payment}",
+  }
+}
+
+table Step  | label: Str {
+  throw     | "Throw"
+  skip      | "Skip to the verdict"
+  move_on   | "Next commission"
+  aim_again | "Aim again"
+}
+
+live next_step: Step = match game.phase {
+  :aiming => :throw
+  :watching(_) if not @is_over => :skip
+  :watching(_) if @is_met and game.ledger.next_open(game.commission) is not none => :move_on
+  else => :aim_again
+}
+
+fn take_step(step: Step) {
+  match step {
+    :throw => game.launch()
+    :skip => game.pause_at(last_tick)
+    :move_on => if game.ledger.next_open(game.commission) is some(next) { game.choose(next) }
+    :aim_again => game.aim(game.throw)
+  }
+}
+
 pub view Report() {
   <section class="report panel tone-{@message.tone.name}" aria-label="Report">
     <p role="status"><strong>{@message.headline}</strong> <span>{@message.detail}</span></p>
     <div class="row">
-      if not game.is_aiming {
-        <button on.click={game.aim(game.throw)}><Icon name={icons.undo_2}/>"Aim again"</button>
-      } else {
-        <button class="primary" on.click={game.launch()}><Icon name={icons.orbit}/>"Throw"</button>
+      if @next_step is :skip | :move_on {
+        <button class="ghost" on.click={take_step(:aim_again)}>{Step.aim_again.label}</button>
       }
+
+      // One button takes every step, so that it keeps the focus. A double click takes only one.
+      <button
+        class="next"
+        class.primary={@next_step != :skip}
+        on.click={if event.click_count != 2 { take_step(@next_step) }}
+      >
+        {@next_step.label}
+      </button>
     </div>
   </section>
 }
