@@ -67,3 +67,8 @@ canvas { display: block; width: 100%; user-select: none; }
   font-variant-numeric: tabular-nums;
   pointer-events: none;
 }
+
+#orbit { cursor: crosshair; touch-action: none; }
+
+.tip { margin: 0; color: var(--handle); font-size: 0.8rem; line-height: 1.3; text-align: center; pointer-events: none; }
+.picture .tip { position: absolute; inset: auto 0 8px; }

@@ -1,6 +1,7 @@
 // Make the Sun Rise Twice: throw and spin a planet, and see what kind of day it has.
 import icons { Icon }
 import ./game
+import ./hand
 import ./rules/commissions { all_fees }
 import ./views/controls { Controls }
 import ./views/orbit_view { OrbitView }
@@ -10,7 +11,7 @@ import ./views/sky_view { SkyView }
 import ./views/timeline { Timeline }
 
 view Page() {
-  <div class="workshop dark">
+  <div class="workshop dark" on.keydown.escape={hand.cancel()}>
     <header>
       <h1>"Make the Sun Rise " <em>"Twice"</em></h1>
       <p class="purse"><Icon name={icons.crown}/>"{game.ledger.crowns()} of {all_fees} crowns"</p>

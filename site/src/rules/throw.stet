@@ -29,5 +29,15 @@ pub fn Throw.velocity(self) -> Vector {
   Vector.polar(F64(@speed) / F64(circling_speed), F64(@heading).to_radians())
 }
 
+// The same throw, sent off as near to this velocity as it can be.
+pub fn Throw.with_velocity(self, velocity: Vector) -> Throw {
+  speed = (velocity.length() * F64(circling_speed)).round().to_int_clamped(0, top_speed)
+  Throw { ..self, speed, heading: degrees_of(velocity) }
+}
+
+pub fn degrees_of(direction: Vector) -> Degrees {
+  direction.angle().to_degrees().round().to_int_clamped().floor_mod(360)
+}
+
 // Whether the planet goes round the star counterclockwise.
 pub fn Throw.is_counterclockwise(self) -> Bool { @heading <= 180 }

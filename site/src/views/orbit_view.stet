@@ -1,17 +1,21 @@
 import browser
-import ../draw/camera { Camera }
+import ../draw/camera { Camera, arrow_scale }
 import ../draw/space { Space }
 import ../draw/surface { Surface }
 import ../game
+import ../hand
 import ../rules/calendar { date }
 import ../rules/pose { seconds_to_lose }
+import ../rules/throw { start }
+import ../rules/vector { Vector }
 import ../draw/frames { animate }
 
 live framing = Camera.framing(game.throw, game.path)
 var camera = @framing
 
 fn draw(surface: Surface, seconds: F64) {
-  @camera.glide(@framing, seconds)
+  // The camera holds still during a drag, or the arrow would slide out from under the pointer.
+  if not hand.is_holding { @camera.glide(@framing, seconds) }
   space = Space { surface, lens: @camera.lens(surface.size()) }
   space.draw_star()
   match game.outcome {
@@ -27,14 +31,26 @@ fn draw(surface: Surface, seconds: F64) {
   }
 }
 
+fn pull_arrow(event: PointerEvent) {
+  if not hand.drag(event) { return }
+
+  tip = @camera.lens(Vector(event.width, event.height)).to_space(Vector(event.x, event.y))
+  game.aim(game.throw.with_velocity((tip - start) / arrow_scale))
+}
+
 pub view OrbitView() {
   <figure class="picture">
     <canvas
       id="orbit"
       role="img"
       aria-label="The planet's path past its star"
+      on.pointerdown={_ = hand.grab(event)}
+      on.pointermove={pull_arrow(event)}
+      on.pointerup={if hand.release(event) { game.launch() }}
+      on.pointercancel={hand.slip(event)}
       on.mount={await animate(element, (surface, seconds) => draw(surface, seconds))}
     ></canvas>
+    if game.is_aiming { <p class="tip">"Drag the arrow, and let go to throw"</p> }
     <figcaption>
       <span>"From space"</span>
       if game.playback is some(playback) { <span id="date">{date(playback.now)}</span> }
