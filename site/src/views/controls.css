@@ -1,4 +1,4 @@
-.controls { display: grid; grid-template: 1fr auto / minmax(0, 2fr) minmax(0, 3fr); gap: 6px 12px; }
+.controls { display: grid; grid-template-columns: minmax(0, 2fr) minmax(0, 3fr); gap: 16px; }
 
 .knobs { display: grid; align-content: space-around; }
 

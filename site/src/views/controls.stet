@@ -3,6 +3,7 @@ import icons { Icon }
 import ../game
 import ../rules/planet { sundial }
 import ../rules/throw { Throw, top_speed, top_spin }
+import ./twist { Twist }
 
 table Knob | label: Str | low: Int  | high: Int {
   speed    | "Speed"    | 0         | top_speed
@@ -47,6 +48,7 @@ fn spin_reading(throw: Throw) -> Text {
 
 pub view Controls() {
   <section class="controls panel" aria-label="The throw">
+    <Twist/>
     <div class="knobs">
       for knob in Knob.all { <Slider knob={knob}/> }
     </div>

@@ -1,0 +1,32 @@
+import test_tabs { BrowserTab, css }
+import ../playing { headline, open_page, readings, set_throw }
+
+with test_tabs
+
+// `reach` is the distance from the middle, as a fraction of the width.
+fn drag_round(tab: BrowserTab, reach: F64, degrees: [Int]) {
+  width = tab.bounding_box(css("#dial")).width
+  for i, angle in degrees {
+    at = (Vector(0.5, 0.5) + Vector.polar(reach, F64(angle).to_radians()).flipped()) * width
+    tab.point_at(css("#dial"), at.x, at.y)
+    if i == 0 { tab.pointer_down() }
+  }
+
+  tab.pointer_up()
+}
+
+test "a twist adds as many turns as the hand made, up to the limit" {
+  tab = open_page()
+  set_throw(tab)
+  drag_round(tab, 0.4, [90, 170, 190, 270])
+  expect readings(tab) == "30.0 km/s | 90° | 2.50 turns a year | starts at 00:00"
+  drag_round(tab, 0.4, [0, 120, 240, 0, 120, 240, 0, 270])
+  expect tab.value("Spin") == "375" and headline(tab) == "Ready to throw"
+}
+
+test "dragging the cottage moves it, and leaves the spin alone" {
+  tab = open_page()
+  set_throw(tab)
+  drag_round(tab, 0.23, [0, 45, 90])
+  expect readings(tab) == "30.0 km/s | 90° | 2.00 turns a year | starts at 06:00"
+}
