@@ -1,5 +1,7 @@
 // Make the Sun Rise Twice: throw and spin a planet, and see what kind of day it has.
 import icons { Icon }
+import widgets/toasts
+import widgets/tooltips
 import ./game
 import ./hand
 import ./rules/commissions { all_fees }
@@ -7,6 +9,7 @@ import ./views/controls { Controls }
 import ./views/orbit_view { OrbitView }
 import ./views/order_book { OrderBook }
 import ./views/report { Report }
+import ./views/share { Share }
 import ./views/sky_view { SkyView }
 import ./views/timeline { Timeline }
 
@@ -15,6 +18,7 @@ view Page() {
     <header>
       <h1>"Make the Sun Rise " <em>"Twice"</em></h1>
       <p class="purse"><Icon name={icons.crown}/>"{game.ledger.crowns()} of {all_fees} crowns"</p>
+      <Share/>
     </header>
     <OrderBook/>
     <main>
@@ -24,5 +28,7 @@ view Page() {
       <Controls/>
       <Timeline/>
     </main>
+    <toasts.ToastList/>
+    <tooltips.Tooltips/>
   </div>
 }
