@@ -6,6 +6,7 @@ import ./game
 import ./hand
 import ./rules/commissions { all_fees }
 import ./views/controls { Controls }
+import ./views/help { Help }
 import ./views/orbit_view { OrbitView }
 import ./views/order_book { OrderBook }
 import ./views/report { Report }
@@ -19,6 +20,7 @@ view Page() {
       <h1>"Make the Sun Rise " <em>"Twice"</em></h1>
       <p class="purse"><Icon name={icons.crown}/>"{game.ledger.crowns()} of {all_fees} crowns"</p>
       <Share/>
+      <Help/>
     </header>
     <OrderBook/>
     <main>

@@ -54,3 +54,11 @@ test "a thrown planet's time passes, until a change to the throw calls it back" 
   wait(1s)
   expect headline(tab) == "Ready to throw" and text_of(tab, "#date") == ""
 }
+
+test "the explanation opens and closes" {
+  tab = open_page()
+  tab.click("How it works")
+  expect tab.is_visible("How can a sun rise twice?")
+  tab.press("escape")
+  expect not tab.is_visible("How can a sun rise twice?")
+}

@@ -42,7 +42,7 @@ test "the forecast marks where the sun will double back, and says so" {
   tab = open_page()
   set_throw(tab, speed: 230, spin: 150, cottage: 90)
   wait(500ms)
-  expect detail(tab) == "By the sundial, the sun will first turn at 13:38, and turn again at 10:22."
+  expect detail(tab).ends_with("Its first turns are at 13:38 and 10:22 on the sundial.")
   expect is_pink(color_in(tab, "#sky", 0.5, 0.23))
   tab.type("Cottage", "270")
   wait(500ms)

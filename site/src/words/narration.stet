@@ -33,5 +33,5 @@ pub fn forecast(planet: Planet) -> Text {
     else return "This sun will never turn back. For that, the planet has to swing round the star faster than it spins, but only for part of the year."
 
   (from, to) = (sundial(planet.sun_angle(first.at)), sundial(planet.sun_angle(second.at)))
-  "By the sundial, the sun will first turn at {from}, and turn again at {to}."
+  "The sun runs backward where the path is pink. Its first turns are at {from} and {to} on the sundial."
 }

@@ -1,0 +1,42 @@
+import icons { Icon }
+import widgets/dialog
+
+pub view Help() {
+  var is_open = false
+
+  <button
+    class="ghost icon"
+    aria-label="How it works"
+    data-tip="How it works"
+    on.click={@is_open = true}
+  >
+    <Icon name={icons.info}/>
+  </button>
+  if @is_open {
+    <dialog.Dialog aria-label="About the game" on.close={@is_open = false}>
+      <div class="stack">
+        <h2 tabindex="-1" autofocus>"How can a sun rise twice?"</h2>
+        <p>
+          "A planet's spin carries the sun across its sky, and its trip round the star drags the "
+          "sun back. On a stretched orbit, the planet hurries when it's close. If it swings round "
+          "faster than it spins, the sun stops and "
+          <b class="backward">"runs backward"</b>
+          ", which is pink in every picture. This really happens on Mercury."
+        </p>
+        <ol>
+          <li><b>"Twist"</b> " the close-up of the planet to set its spin."</li>
+          <li><b>"Move the cottage"</b> " to choose where in its sky the sun will turn."</li>
+          <li><b>"Drag the arrow"</b> " and let go to throw. Escape cancels a drag."</li>
+          <li><b>"Watch"</b> " for three years, or skip to the verdict."</li>
+        </ol>
+        <p class="muted">
+          "A year is one orbit, with a bead for each of its 52 weeks. The sundial reads 06:00 on "
+          "the eastern horizon, 12:00 overhead and 18:00 on the western one. A planet that hits "
+          "the star earns nothing, and nor does one that escapes, by getting four times as far "
+          "away as it started."
+        </p>
+        <button class="primary" on.click={@is_open = false}>"Back to the planet"</button>
+      </div>
+    </dialog.Dialog>
+  }
+}
