@@ -29,22 +29,23 @@
   gap: 10px 14px;
   box-sizing: border-box;
   max-width: 110rem;
-  height: clamp(44rem, 100dvh, 68rem);
+  height: clamp(39rem, 100dvh, 62rem);
   margin: auto;
   padding: 10px 16px 16px;
 }
 
 .workshop > header { grid-area: header; display: flex; align-items: center; gap: 8px; }
 
-h1 { margin: 0 auto 0 0; font-size: 1.75rem; font-weight: 500; }
+h1 { margin: 0; font-size: 1.75rem; font-weight: 500; }
 h1 em { color: var(--sunlight); }
 
-.purse { display: flex; align-items: center; gap: 6px; margin: 0 8px 0 0; color: var(--sunlight); font-size: 0.9rem; }
+.premise { margin: 6px 0 0 16px; color: var(--mist); font-size: 0.9rem; }
+.purse { display: flex; align-items: center; gap: 6px; margin: 0 8px 0 auto; color: var(--sunlight); font-size: 0.9rem; }
 
 main {
   grid-area: main;
   display: grid;
-  grid-template: minmax(0, 1fr) auto 18rem / repeat(2, minmax(0, 1fr));
+  grid-template: minmax(0, 1fr) auto clamp(15rem, 35dvh, 19rem) / repeat(2, minmax(0, 1fr));
   gap: 10px;
 }
 
@@ -72,3 +73,17 @@ canvas { display: block; width: 100%; user-select: none; }
 
 .tip { margin: 0; color: var(--handle); font-size: 0.8rem; line-height: 1.3; text-align: center; pointer-events: none; }
 .picture .tip { position: absolute; inset: auto 0 8px; }
+
+@media (width < 68rem) {
+  .workshop { grid-template: "header" "orders" "main" / minmax(0, 1fr); height: auto; }
+  .premise { display: none; }
+  main { grid-template-rows: 19rem auto 18rem; }
+}
+
+@media (width < 46rem) {
+  .workshop { padding-inline: 10px; }
+  .workshop > header { flex-wrap: wrap; gap: 0 4px; }
+  h1 { width: 100%; }
+  .purse { margin: 0 auto 0 0; }
+  main { grid-template: 16rem 15rem auto auto 19rem / minmax(0, 1fr); }
+}

@@ -18,6 +18,9 @@ view Page() {
   <div class="workshop dark" on.keydown.escape={hand.cancel()}>
     <header>
       <h1>"Make the Sun Rise " <em>"Twice"</em></h1>
+      <p class="premise">
+        "Throw and spin a small planet, to make the strange day that was ordered."
+      </p>
       <p class="purse"><Icon name={icons.crown}/>"{game.ledger.crowns()} of {all_fees} crowns"</p>
       <Share/>
       <Help/>

@@ -11,7 +11,7 @@ test "the sliders set the throw, and say what it is" {
   tab.type("Cottage", "100")
   expect tab.texts(css(".reading")) == ["26.7 km/s", "90°", "1.50 turns a year", "starts at 06:40"]
   tab.type("Heading", "270")
-  expect tab.is_visible("1.50 turns a year, backspin")
+  expect tab.is_visible("1.50 a year, backspin")
 }
 
 test "a nudge wraps an angle round, but stops at the end of a speed or a spin" {
@@ -25,7 +25,7 @@ test "a nudge wraps an angle round, but stops at the end of a speed or a spin" {
   }
 
   expect tab.texts(css(".reading"))
-    == ["50.0 km/s", "0°", "4.00 turns a year, backspin", "starts at 23:56"]
+    == ["50.0 km/s", "0°", "4.00 a year, backspin", "starts at 23:56"]
 }
 
 test "a lost planet is reported before any time has passed" {
@@ -61,4 +61,24 @@ test "the explanation opens and closes" {
   expect tab.is_visible("How can a sun rise twice?")
   tab.press("escape")
   expect not tab.is_visible("How can a sun rise twice?")
+}
+
+test "the page fits, and its sliders stay put while the report changes" {
+  tab = open_page()
+  for width in [360, 780, 1100] {
+    tab.resize(width, 1600)
+    set_throw(tab, speed: 500)
+    slider = tab.bounding_box(css("#knob-speed"))
+    for speed in ["300", "230"] {
+      tab.type("Speed", speed)
+      expect tab.bounding_box(css("#knob-speed")) == slider
+    }
+
+    expect not tab.overflows_horizontally(css("html"))
+  }
+}
+
+test "nothing that a restless player does breaks the page" {
+  set_time_limit(120s)
+  open_page().run_random_steps(60)
 }

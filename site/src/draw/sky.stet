@@ -36,7 +36,7 @@ pub fn Sky.draw(self) {
   @draw_clouds()
   @draw_sea()
   for (name, x) in [("East", 26.0), ("West", @surface.width - 26.0)] {
-    @surface.label(name, Vector(x, @horizon() + 14.0), white.faded(0.85))
+    @surface.label(name, Vector(x, @surface.height - 15.0), white.faded(0.85))
   }
 }
 

@@ -41,9 +41,9 @@ fn reading(throw: Throw, knob: Knob) -> Text {
 }
 
 fn spin_reading(throw: Throw) -> Text {
-  turns = "{(F64(throw.spin.abs()) / 100.0).to_fixed(2)} turns a year"
+  turns = (F64(throw.spin.abs()) / 100.0).to_fixed(2)
   is_against = throw.spin != 0 and (throw.spin > 0) != throw.is_counterclockwise()
-  if is_against { "{turns}, backspin" } else { turns }
+  if is_against { "{turns} a year, backspin" } else { "{turns} turns a year" }
 }
 
 pub view Controls() {

@@ -18,14 +18,24 @@ fn icon_for(commission: Commission) -> icons.Drawing {
   }
 }
 
+// On a narrow screen the tabs are a row, and take Left and Right in place of Up and Down.
+var is_sidebar = true
+
+task follow_width {
+  loop {
+    @is_sidebar = Window.matches_media("(min-width: 68rem)")
+    await Window.wait_for(["resize"])
+  }
+}
+
 pub view OrderBook() {
-  <aside>
+  <aside id="order-book">
     <tabs.Tabs
       id="orders"
       aria-label="Commissions"
       items={Commission.all}
       selected={game.commission}
-      is_vertical={true}
+      is_vertical={@is_sidebar}
       on.select={game.choose(value)}
     >
       view label(commission) {

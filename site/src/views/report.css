@@ -9,3 +9,13 @@
 .tone-good strong { color: var(--sunlight); }
 .tone-bad { border-color: #8a4a3c; }
 .tone-bad strong { color: #ffa483; }
+
+/* The bar keeps its height whatever it says, so that a slider below it doesn't move under a finger. */
+@media (width < 68rem) {
+  .report { min-height: 5.6rem; }
+}
+
+@media (width < 46rem) {
+  .report { flex-direction: column; align-items: stretch; min-height: 9.8rem; padding-block: 10px; }
+  .next { flex: 1; }
+}

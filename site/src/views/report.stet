@@ -81,7 +81,10 @@ fn take_step(step: Step) {
   match step {
     :throw => game.launch()
     :skip => game.pause_at(last_tick)
-    :move_on => if game.ledger.next_open(game.commission) is some(next) { game.choose(next) }
+    :move_on => if game.ledger.next_open(game.commission) is some(next) {
+      game.choose(next)
+      Window.scroll_into_view("order-book")
+    }
     :aim_again => game.aim(game.throw)
   }
 }

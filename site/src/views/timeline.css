@@ -1,13 +1,23 @@
 .timeline { display: flex; flex-direction: column; gap: 4px; padding-block: 8px; }
 
 header { display: flex; align-items: center; gap: 4px; }
-h2 { margin: 0 auto 0 0; font-size: 1.1rem; font-weight: 500; }
+h2 { margin: 0 auto 0 0; font: 500 1.15rem var(--font-heading); }
 p { margin: auto; max-width: 20rem; font-size: 0.875rem; text-align: center; }
 
 canvas { flex: none; height: 120px; cursor: ew-resize; touch-action: pan-y; }
 canvas[aria-disabled="true"] { cursor: default; }
 
-.diary { flex: 1; min-height: 0; margin: 0; padding: 0; overflow-y: auto; list-style: none; scrollbar-width: thin; }
+.diary {
+  flex: 1;
+  min-height: 0;
+  margin: 0;
+  padding: 8px 0 0;
+  overflow-y: auto;
+  list-style: none;
+  scrollbar-width: thin;
+  mask-image: linear-gradient(transparent, black 16px);
+}
+
 .diary li { margin: 0; }
 .diary small { margin-left: auto; color: var(--mist); font-variant-numeric: tabular-nums; }
 
