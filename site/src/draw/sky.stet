@@ -1,6 +1,7 @@
 // The right half of the split view: the whole sky over the cottage, with east on the left. The
 // horizon is open sea, so that no hill hides a sun that the record says is up.
 import math { tau }
+import ../rules/orbit { Loss }
 import ../rules/pose { Pose }
 import ../rules/vector { Vector }
 import ./color { hex, white }
@@ -38,6 +39,13 @@ pub fn Sky.draw(self) {
   for (name, x) in [("East", 26.0), ("West", @surface.width - 26.0)] {
     @surface.label(name, Vector(x, @surface.height - 15.0), white.faded(0.85))
   }
+}
+
+// A lost planet's view burns out or freezes over. `aftermath` is the seconds since its path ended.
+pub fn Sky.draw_ending(self, loss: Loss, aftermath: F64) {
+  color = hex(if loss == :hits_star { 0xe2571e } else { 0x050818 })
+  thickness = 0.85 * (1.0 + aftermath / 0.7).clamp(0.0, 1.0)
+  @surface.box(0.0, 0.0, @surface.width, @surface.height, color.faded(thickness))
 }
 
 // The stars wheel evenly with the planet's spin, whatever the sun is doing.

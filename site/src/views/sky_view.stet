@@ -6,6 +6,7 @@ import ../draw/surface { Surface }
 import ../draw/trail { draw_forecast, draw_wake }
 import ../game
 import ../rules/planet { sundial }
+import ../rules/pose { seconds_to_lose }
 
 var scenery_seconds = 0.0
 
@@ -17,6 +18,9 @@ fn draw(surface: Surface, seconds: F64) {
   sky.draw()
   draw_island(sky)
   if game.is_aiming { draw_forecast(sky, game.track) } else { draw_wake(sky, game.track, game.now) }
+  if (game.phase, game.outcome) is (:losing(so_far), :lost(loss)) {
+    sky.draw_ending(loss, so_far - seconds_to_lose(game.path))
+  }
 }
 
 pub view SkyView() {

@@ -48,3 +48,14 @@ test "the forecast marks where the sun will double back, and says so" {
   wait(500ms)
   expect not is_pink(color_in(tab, "#sky", 0.5, 0.23))
 }
+
+test "the view burns out when the planet hits the star, and is back for the next throw" {
+  tab = open_page()
+  set_throw(tab, speed: 0)
+  tab.click("Throw")
+  wait(3s)
+  expect color_in(tab, "#sky", 0.2, 0.95).r > 180
+  tab.click("Aim again")
+  wait(500ms)
+  expect color_in(tab, "#sky", 0.2, 0.95).r < 40
+}
