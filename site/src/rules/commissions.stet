@@ -1,9 +1,10 @@
 // What can be ordered, and how it's judged. The judge is given the ordered events and their times,
 // and knows nothing of the throw that made them.
 import json { Json }
-import ./calendar { ticks_per_week, year_of }
+import ./calendar { year_of }
 import ./findings { crossings, dawns_by_year, is_double_sunrise, is_double_sunset, spans }
 import ./record { Event }
+import ./terms
 
 pub table Commission | title: Str              | fee: u16 {
   double_sunrise     | "A double sunrise"      | 20
@@ -22,6 +23,10 @@ pub const all_fees = Commission.all.sum(commission => Int(commission.fee))
 pub const lingering_percent = 40
 
 pub fn Commission.is_met(self, events: [Event]) -> Bool {
+  claim if self == :double_sunrise { result == terms.double_sunrise(events) }
+  claim if self == :two_dawns { result == terms.two_dawns(events) }
+  claim if self == :lingering_noon and result { terms.lingering_noon(events) }
+
   // Nobody pays for a cottage that never saw the sun rise.
   claim if result {
     any event in events { event.is_sunrise() }
@@ -41,14 +46,6 @@ pub fn Commission.is_met(self, events: [Event]) -> Bool {
 }
 
 fn has_double_sunrise(crossings: [Event]) -> Bool {
-  claim result == any i in 0..crossings.size - 2 {
-    crossings[i + 2].at - crossings[i].at <= 26 * ticks_per_week and any side: record.Side {
-      crossings[i].sight == :sunrise(side)
-        and crossings[i + 1].sight == :sunset(side)
-        and crossings[i + 2].sight == :sunrise(side)
-    }
-  }
-
   for at in 0..crossings.size {
     if is_double_sunrise(crossings, at) { return true }
   }
@@ -56,13 +53,7 @@ fn has_double_sunrise(crossings: [Event]) -> Bool {
   false
 }
 
-fn has_two_dawns_a_year(events: [Event]) -> Bool {
-  claim result == every year in 1..=3 {
-    events.count(event => event.is_sunrise() and year_of(event.at) == year) == 2
-  }
-
-  dawns_by_year(events).all(dawns => dawns == 2)
-}
+fn has_two_dawns_a_year(events: [Event]) -> Bool { dawns_by_year(events).all(dawns => dawns == 2) }
 
 fn has_dawn_each_year(events: [Event]) -> Bool { dawns_by_year(events).all(dawns => dawns > 0) }
 
