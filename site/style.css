@@ -5,21 +5,22 @@
 :root {
   --font-heading: "Iowan Old Style", "Palatino Linotype", Palatino, Georgia, "Liberation Serif", serif;
   --radius: 10px;
-  --panel: #151932;
+  --panel: light-dark(white, #151932);
   --edge: #282e52;
-  --mist: #aab4dc;
+  --mist: light-dark(#4a5278, #aab4dc);
   --sunlight: #ffd37a;
   --backward: #ff7ab2;
   --handle: #7fe3d4;
 }
 
+/* The page is always dark on a screen. The light colors are for the letter, and for printing. */
 :root, .dark {
-  --background: #0b0d1d;
+  --background: light-dark(white, #0b0d1d);
+  --accent: light-dark(#eef0fa, #262c52);
+  --muted: light-dark(#eef0fa, #262c52);
   --card: var(--panel);
   --popover: var(--panel);
   --border: var(--edge);
-  --accent: #262c52;
-  --muted: #262c52;
   --muted-foreground: var(--mist);
 }
 
@@ -40,7 +41,15 @@ h1 { margin: 0; font-size: 1.75rem; font-weight: 500; }
 h1 em { color: var(--sunlight); }
 
 .premise { margin: 6px 0 0 16px; color: var(--mist); font-size: 0.9rem; }
-.purse { display: flex; align-items: center; gap: 6px; margin: 0 8px 0 auto; color: var(--sunlight); font-size: 0.9rem; }
+
+.purse {
+  display: flex;
+  align-items: center;
+  gap: 6px;
+  margin: 0 8px 0 auto;
+  color: var(--sunlight);
+  font-size: 0.9rem;
+}
 
 main {
   grid-area: main;
@@ -71,7 +80,15 @@ canvas { display: block; width: 100%; user-select: none; }
 
 #orbit { cursor: crosshair; touch-action: none; }
 
-.tip { margin: 0; color: var(--handle); font-size: 0.8rem; line-height: 1.3; text-align: center; pointer-events: none; }
+.tip {
+  margin: 0;
+  color: var(--handle);
+  font-size: 0.8rem;
+  line-height: 1.3;
+  text-align: center;
+  pointer-events: none;
+}
+
 .picture .tip { position: absolute; inset: auto 0 8px; }
 
 @media (width < 68rem) {

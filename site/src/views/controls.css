@@ -2,7 +2,13 @@
 
 .knobs { display: grid; align-content: space-around; }
 
-.knob { display: grid; grid-template-columns: auto minmax(0, 1fr) auto; align-items: center; column-gap: 2px; }
+.knob {
+  display: grid;
+  grid-template-columns: auto minmax(0, 1fr) auto;
+  align-items: center;
+  column-gap: 2px;
+}
+
 .knob label { grid-area: 1 / 1 / 2 / 4; justify-self: start; font-size: 0.85rem; }
 .knob input { width: 100%; margin: 0; }
 

@@ -1,11 +1,23 @@
-.report { grid-column: 1 / -1; display: flex; align-items: center; gap: 8px 16px; min-height: 4.6rem; padding-block: 4px; }
+.report {
+  grid-column: 1 / -1;
+  display: flex;
+  align-items: center;
+  gap: 8px 16px;
+  min-height: 4.6rem;
+  padding-block: 4px;
+}
+
 .report p { flex: 1; margin: 0; }
 .report strong { display: block; font: 500 1.25rem / 1.25 var(--font-heading); }
 .report span { display: block; color: var(--mist); font-size: 0.875rem; line-height: 1.3; }
 
 .next { min-width: 10rem; min-height: 2.6rem; font-weight: 600; }
 
-.tone-good { border-color: var(--sunlight); background: linear-gradient(100deg, #4a3820, var(--panel) 70%); }
+.tone-good {
+  border-color: var(--sunlight);
+  background: linear-gradient(100deg, #4a3820, var(--panel) 70%);
+}
+
 .tone-good strong { color: var(--sunlight); }
 .tone-bad { border-color: #8a4a3c; }
 .tone-bad strong { color: #ffa483; }
