@@ -15,3 +15,14 @@ test "a lost planet earns nothing, and nor does the wrong kind of day" {
   expect not ledger.settle(:double_sunrise, two_dawns)
   expect ledger.crowns() == 0
 }
+
+fn all_paid_but(open: [Commission]) -> Ledger {
+  paid = Commission.all.filter(commission => not open.has(commission))
+  Ledger { awards: paid.map(commission => Award { commission, throw: two_dawns }) }
+}
+
+test "the next commission is one that's still open" {
+  expect all_paid_but([:two_dawns, :three_noons]).next_open(:shy_sun) == :three_noons
+  expect all_paid_but([:two_dawns]).next_open(:shy_sun) == :two_dawns
+  expect all_paid_but([]).next_open(:shy_sun) is none
+}

@@ -59,3 +59,14 @@ test "the view burns out when the planet hits the star, and is back for the next
   wait(500ms)
   expect color_in(tab, "#sky", 0.2, 0.95).r < 40
 }
+
+test "the sun's wake shows where it has been, and not where it's going" {
+  tab = open_page()
+  set_throw(tab, speed: 230, spin: 150, cottage: 90)
+  tab.click("Throw")
+  for has_doubled_back in [false, true] {
+    for _ in 0..17 { tab.press_in("Time", "right") }
+    wait(500ms)
+    expect is_pink(color_in(tab, "#sky", 0.5, 0.23)) == has_doubled_back
+  }
+}

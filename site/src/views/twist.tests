@@ -1,5 +1,5 @@
-import test_tabs { BrowserTab, css }
-import ../playing { headline, open_page, readings, set_throw }
+import test_tabs { BrowserTab, css, wait }
+import ../playing { color_in, headline, open_page, readings, set_throw }
 
 with test_tabs
 
@@ -29,4 +29,14 @@ test "dragging the cottage moves it, and leaves the spin alone" {
   set_throw(tab)
   drag_round(tab, 0.23, [0, 45, 90])
   expect readings(tab) == "30.0 km/s | 90° | 2.00 turns a year | starts at 06:00"
+}
+
+test "the cottage is drawn where it's set, and the arrow winds from there the way it will turn" {
+  tab = open_page()
+  set_throw(tab, spin: 25, cottage: 90)
+  wait(500ms)
+  roof = color_in(tab, "#dial", 0.5, 0.245)
+  expect (roof.r, roof.g, roof.b) == (226, 96, 74)
+  expect color_in(tab, "#dial", 0.255, 0.255).a > 150
+  expect color_in(tab, "#dial", 0.745, 0.255).a < 50
 }
