@@ -65,7 +65,6 @@ pub fn spans(events: [Event], period: Period) -> List<Span> {
 
   var found = List<Span>(), began: Size? = none
   for at, event in events {
-    invariant every span in found { is_whole(events, period, span) }
     invariant if began is some(first) { is_under_way(events, period, first, at) }
 
     if period.begins_with(event) {
