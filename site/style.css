@@ -18,6 +18,7 @@
   --background: light-dark(white, #0b0d1d);
   --accent: light-dark(#eef0fa, #262c52);
   --muted: light-dark(#eef0fa, #262c52);
+  --secondary: light-dark(#eef0fa, #262c52);
   --card: var(--panel);
   --popover: var(--panel);
   --border: var(--edge);

@@ -64,7 +64,7 @@ fn Sky.draw_stars(self) {
   }
 }
 
-fn Sky.sun_radius(self) -> F64 {
+pub fn Sky.sun_radius(self) -> F64 {
   @surface.height * min(0.036 / @pose.position.length().pow(0.8), 0.16)
 }
 

@@ -35,6 +35,16 @@ pub fn Surface.place(self, at: Vector, scale: F64, angle: F64, draw: fn()) {
   @pen.restore()
 }
 
+// Draws everywhere but in a circle.
+pub fn Surface.avoiding(self, at: Vector, radius: F64, draw: fn()) {
+  @pen.save()
+  @trace_circle(at, radius)
+  @pen.rect(0, 0, @width, @height)
+  @pen.clip(CanvasFillRule.evenodd)
+  draw()
+  @pen.restore()
+}
+
 pub fn Surface.box(self, x: F64, y: F64, width: F64, height: F64, color: Color) {
   @pen.fill_style = color.css()
   @pen.fill_rect(x, y, width, height)

@@ -12,8 +12,15 @@ pub fn draw_forecast(sky: Sky, track: [Sample]) {
   draw_backward_runs(sky, year, 1.0)
 }
 
-// Lines of several lengths lie over each other, so that the wake fades with age.
+// A ring shows where the sun is while the sea hides it.
 pub fn draw_wake(sky: Sky, track: [Sample], now: Tick) {
+  (sun, radius) = (sky.sun_place(sky.pose), sky.sun_radius())
+  sky.surface.ring(sun, radius, white.faded(0.35))
+  sky.surface.avoiding(sun, radius, () => draw_fading_line(sky, track, now))
+}
+
+// Lines of several lengths lie over each other, so that the wake fades with age.
+fn draw_fading_line(sky: Sky, track: [Sample], now: Tick) {
   for weeks in [10, 16, 22, 28, 34] {
     wake = between(track, now - weeks * ticks_per_week, now)
     sky.surface.line(places(sky, wake), white.faded(0.14), width: 1.5)

@@ -1,6 +1,7 @@
 .timeline { display: flex; flex-direction: column; gap: 4px; padding-block: 8px; }
 
 header { display: flex; align-items: center; gap: 4px; }
+header [aria-pressed="true"] { color: var(--sunlight); }
 h2 { margin: 0 auto 0 0; font: 500 1.15rem var(--font-heading); }
 p { margin: auto; max-width: 20rem; font-size: 0.875rem; text-align: center; }
 
