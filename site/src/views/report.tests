@@ -1,0 +1,27 @@
+import test_tabs
+import ../playing { detail, headline, open_page, text_of, throw_and_skip }
+
+with test_tabs
+
+fn reason_for_miss(code: Str) -> Text {
+  tab = open_page("/?throw={code}")
+  throw_and_skip(tab)
+  expect headline(tab) == "Not the day that was ordered"
+  expect text_of(tab, ".purse") == "0 of 200 crowns"
+  detail(tab)
+}
+
+test "a sunrise that was undone as the watch ran out is given its date" {
+  expect reason_for_miss(each("double_sunrise.300.62.164.97", "encore.300.62.164.97"))
+    == "The sun rose in Year 3, week 33 and sank back, but the three years ended before it rose again. Try moving the cottage."
+}
+
+test "the middle of a double sunset is an undone sunrise too" {
+  expect reason_for_miss("double_sunrise.300.62.215.240")
+    == "The sun rose in Year 1, week 44 and sank back, but next rose on the other horizon. Try moving the cottage."
+}
+
+test "a sun that rose twice too slowly gets no advice" {
+  expect reason_for_miss("double_sunrise.300.62.90.97")
+    == "The sun rose twice, but 62.9 weeks apart. The limit is 26.0 weeks."
+}
