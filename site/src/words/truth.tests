@@ -1,0 +1,123 @@
+// Holds the reason for every miss against the record. What's true of a record is worked out here
+// from the meaning of the words, with none of the findings that the remarks use.
+import ../rules/calendar { date, last_tick, ticks_per_week, weeks, year_of }
+import ../rules/commissions { Commission }
+import ../rules/observe { outcome_of }
+import ../rules/record { Event, Record, Side, Zone }
+import ../rules/throw { Throw }
+import ./remarks { shortfall }
+
+fn is_on_same_horizon(a: Event, b: Event) -> Bool {
+  (a.sight is :sunrise(:east) | :sunset(:east)) == (b.sight is :sunrise(:east) | :sunset(:east))
+}
+
+fn truths_about_doubles(events: [Event]) -> List<Text> {
+  var truths = List<Text>(), has_undone = false
+  seen = events.filter(event => event.is_crossing())
+  for i, dawn in seen {
+    dusk = seen.get(i + 1) else break
+    if not dawn.is_sunrise() or not is_on_same_horizon(dawn, dusk) { continue }
+    sank = "The sun rose in {date(dawn.at)} and sank back, but"
+    match seen.get(i + 2) {
+      some(next) if is_on_same_horizon(dawn, next) => truths.push(
+        if next.at - dawn.at > 26 * ticks_per_week {
+          "The sun rose twice, but {weeks(next.at - dawn.at)} apart. The limit is 26.0 weeks."
+        } else {
+          // This is only said of a miss, and the judge has tests of its own.
+          "There was a double sunrise, but that day didn't end in a double sunset."
+        }
+      )
+      _ if has_undone => {}
+      some(_) => truths.push("{sank} next rose on the other horizon.")
+      none => truths.push("{sank} the three years ended before it rose again.")
+    }
+
+    has_undone = true
+  }
+
+  if not events.any(event => event.sight is :turn(_)) {
+    truths.push("The sun never turned back.")
+  } else if not has_undone {
+    truths.push("The sun turned back, but never undid a sunrise.")
+  }
+
+  truths
+}
+
+fn truths_about_noons(events: [Event]) -> List<Text> {
+  var noon_counts = List<Int>(), shares = List<Int>()
+  for i, dawn in events {
+    if not dawn.is_sunrise() { continue }
+    day = events[i..i + (events[i..].find_where(event => event.is_sunset()) else break) + 1]
+    edges = day.filter(event => event.sight is :noon_begins | :noon_ends)
+    noon_counts.push(edges.size / 2)
+    for noon in edges.chunks(2) {
+      shares.push(100 * (noon[1].at - noon[0].at) / (day[day.size - 1].at - dawn.at))
+    }
+  }
+
+  [
+    match noon_counts.max() {
+      some(most) => "The best day had {most.with_noun("noon", "noons")}."
+      none => "No day ran from a sunrise to a sunset."
+    },
+    match shares.max() {
+      some(best) => "The best noon filled {best}% of its day. The order was for 40%."
+      none => "There was no noon between a sunrise and a sunset."
+    },
+  ]
+}
+
+fn truths_about(events: [Event]) -> List<Text> {
+  dawns = events.filter(event => event.is_sunrise())
+  counts = [1, 2, 3].map(year => dawns.count(dawn => year_of(dawn.at) == year))
+  var truths = truths_about_doubles(events) + truths_about_noons(events)
+  truths.push("The three years had {counts[0]}, {counts[1]} and {counts[2]} sunrises.")
+  match dawns.last() {
+    some(last) => if year_of(last.at) > 1 {
+      truths.push("The last sunrise came too late, in {date(last.at)}.")
+    }
+    none => truths.push("The cottage never saw a sunrise.")
+  }
+
+  for event in events {
+    match event.sight {
+      :sunrise(side) => truths.push("The sun rose in the {side.name} in {date(event.at)}.")
+      :sunset(_) => truths.push("The sun set in {date(event.at)}.")
+      :noon_begins | :noon_ends => truths.push("The sun stood overhead in {date(event.at)}.")
+      :turn(_) => {}
+    }
+  }
+
+  truths
+}
+
+fn expect_true_reasons(events: [Event]) {
+  truths = truths_about(events)
+  for commission in Commission.all {
+    if commission.is_met(events) { continue }
+    (reason, _) = shortfall(commission, events).cut_text(" Try moving")
+    expect truths.has(reason)
+  }
+}
+
+data Move { toward: Side, weeks_later: Int where 1 <= it <= 20 }
+
+test "no reason is untrue, however the sun moves" (start: Zone, moves: List<Move>) {
+  var record = Record(start)
+  for i, move in moves {
+    at = record.now + move.weeks_later * ticks_per_week
+    if at > last_tick { break }
+    if i > 0 and move.toward != moves[i - 1].toward { record.turn_sun(at - 1, move.toward) }
+    record.move_sun(at, move.toward)
+  }
+
+  expect_true_reasons(record.events)
+}
+
+test "no reason is untrue, wherever a throw's cottage stands" (throw: Throw) {
+  for cottage in 0..360 by 30 {
+    :seen(_, record) = outcome_of(Throw { ..throw, cottage }) else return
+    expect_true_reasons(record.events)
+  }
+}
