@@ -19,6 +19,8 @@ The cottage watches for three years, and then you get the verdict, which you can
 - Sunrises and sunsets strictly alternate in the record.
 - A commission is judged only from the record's ordered events and their times. Its letter gives the terms, and it pays once.
 - A throw that escapes or hits the star is reported at once, and earns nothing.
+- The reason for a miss never says anything that the record contradicts.
+- A sunrise is undone when the next sunset is on the same horizon. If the sun turned back but never rose twice running on one horizon, a missed double sunrise gets the date of the first undone sunrise and what came next, or is told that there was none. So does an encore with no double sunrise.
 
 The brief left these open:
 
@@ -38,7 +40,7 @@ The brief left these open:
 - No commission is accepted without a sunrise. The rest of the other five's terms are only tested.
 - The ledger pays a commission's fee exactly when the judge accepts the throw and it hasn't been paid before. A throw that's found to be lost leaves the ledger as it was.
 
-The physics is only tested. Orbits, escapes and collisions are compared with a step-by-step model of gravity, and the record with regular looks at the sky and with Mercury. Tests also show that each commission can be met. All that the page does is only tested too: reporting a loss at once, its figures and pictures, interrupted drags, saving, and links.
+The physics is only tested. Orbits, escapes and collisions are compared with a step-by-step model of gravity, and the record with regular looks at the sky and with Mercury. Tests also show that each commission can be met, and hold the reason for every kind of miss against the record. All that the page does is only tested too: reporting a loss at once, its figures and pictures, interrupted drags, saving, and links.
 
 ## The code
 

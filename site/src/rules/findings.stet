@@ -22,6 +22,11 @@ pub fn first_eastern_dawn(events: [Event]) -> Event? {
   events.first_where(event => event.sight == :sunrise(:east))
 }
 
+// Whether the sun rises, and then sets on the same horizon.
+pub fn is_undone_sunrise(first: Event, second: Event) -> Bool {
+  first.sight is :sunrise(side) and second.sight == :sunset(side)
+}
+
 // Whether the sun rises, sets and rises on one horizon. It doesn't matter how long that takes.
 pub fn rises_twice(first: Event, second: Event, third: Event) -> Bool {
   :sunrise(side) = first.sight else return false

@@ -30,7 +30,24 @@ fn about_double_sunrise(events: [Event]) -> Text {
   }
 
   if not events.any(event => event.sight is :turn(_)) { return "The sun never turned back." }
-  "The sun turned back, but never undid a sunrise. Try moving the cottage."
+  "{about_turning_back(seen)} Try moving the cottage."
+}
+
+// This is for a sun that turned back, but never rose twice running on one horizon.
+fn about_turning_back(seen: [Event]) -> Text {
+  for i in 1..seen.size {
+    if findings.is_undone_sunrise(seen[i - 1], seen[i]) {
+      sequel = if seen[i..].any(event => event.is_sunrise()) {
+        "next rose on the other horizon"
+      } else {
+        "the three years ended before it rose again"
+      }
+
+      return "The sun rose in {date(seen[i - 1].at)} and sank back, but {sequel}."
+    }
+  }
+
+  "The sun turned back, but never undid a sunrise."
 }
 
 fn about_dawns(events: [Event]) -> Text {
