@@ -25,3 +25,20 @@ test "a sun that rose twice too slowly gets no advice" {
   expect reason_for_miss("double_sunrise.300.62.90.97")
     == "The sun rose twice, but 62.9 weeks apart. The limit is 26.0 weeks."
 }
+
+test "where no place for the cottage would do, the advice is to change the throw" {
+  advice = "Moving the cottage won't be enough. Change the spin or the orbit."
+  expect reason_for_miss(each("double_sunrise.300.62.110.97", "encore.300.62.110.97"))
+    == "The sun turned back, but never undid a sunrise. {advice}"
+}
+
+test "of the undone sunrises in a dead end, the first is given" {
+  (code, week) = each(("double_sunrise.249.62.92.358", 26), ("double_sunrise.300.62.128.97", 40))
+  expect reason_for_miss(code)
+    == "The sun rose in Year 1, week {week} and sank back, but next rose on the other horizon. Moving the cottage won't be enough. Change the spin or the orbit."
+}
+
+test "the opening throw only needs its cottage moved" {
+  expect reason_for_miss("double_sunrise.300.62.215.97")
+    == "The sun turned back, but never undid a sunrise. Try moving the cottage."
+}
