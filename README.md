@@ -21,6 +21,7 @@ The cottage watches for three years, and then you get the verdict, which you can
 - A throw that escapes or hits the star is reported at once, and earns nothing.
 - The reason for a miss never says anything that the record contradicts.
 - A sunrise is undone when the next sunset is on the same horizon. If the sun turned back but never rose twice running on one horizon, a missed double sunrise gets the date of the first undone sunrise and what came next, or is told that there was none. So does an encore with no double sunrise.
+- Only those reasons come with advice. It's to move the cottage if any of its 360 places would give a double sunrise with the same speed, heading and spin, and otherwise to change the spin or the orbit.
 
 The brief left these open:
 
@@ -39,12 +40,13 @@ The brief left these open:
 - A lingering noon is accepted only if the events meet its terms. That it's never wrongly refused is only tested.
 - No commission is accepted without a sunrise. The rest of the other five's terms are only tested.
 - The ledger pays a commission's fee exactly when the judge accepts the throw and it hasn't been paid before. A throw that's found to be lost leaves the ledger as it was.
+- When the search behind "Try moving the cottage" finds a place, the same throw from that place meets the double sunrise's terms. That it never overlooks a place, and that the advice follows what it found, are only tested, against a trial of all 360.
 
 The physics is only tested. Orbits, escapes and collisions are compared with a step-by-step model of gravity, and the record with regular looks at the sky and with Mercury. Tests also show that each commission can be met, and hold the reason for every kind of miss against the record. All that the page does is only tested too: reporting a loss at once, its figures and pictures, interrupted drags, saving, and links.
 
 ## The code
 
-In site/src, rules/ has the physics, the record, the judge and the ledger, with no page in them. words/ has what the page says, draw/ paints the canvases, and views/ has the markup. game.stet and hand.stet hold the state.
+In site/src, rules/ has the physics, the record, the judge, the search for a better cottage and the ledger, with no page in them. words/ has what the page says, draw/ paints the canvases, and views/ has the markup. game.stet and hand.stet hold the state.
 
 The page uses Stet's look, icons, tabs, dialog, toasts and tooltips. It leaves out three parts that might have fitted:
 

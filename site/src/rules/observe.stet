@@ -49,7 +49,7 @@ fn follow_sun(edit record: Record, planet: Planet, until: Tick) {
   }
 }
 
-fn first_tick(from: Tick, to: Tick, has_happened: fn(Tick) -> Bool) -> Tick {
+pub fn first_tick(from: Tick, to: Tick, has_happened: fn(Tick) -> Bool) -> Tick {
   require from <= to
   claim from <= result <= to
 
@@ -66,7 +66,8 @@ fn first_tick(from: Tick, to: Tick, has_happened: fn(Tick) -> Bool) -> Tick {
 const zone_edges = [90, 165, 195, 270]
 
 // Counts the zones westward from the first night, through as many days as it takes.
-fn zone_number(planet: Planet, tick: Tick) -> Int {
+// Each night's number is a multiple of 4.
+pub fn zone_number(planet: Planet, tick: Tick) -> Int {
   // Without rounding, a sun that stands still on the horizon would flicker with the last bit.
   thousandths = (planet.sun_angle(tick).to_degrees() * 1000.0).round().to_int_clamped()
   degrees = thousandths.floor_div(1000)

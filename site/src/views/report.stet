@@ -45,7 +45,7 @@ fn verdict() -> Message {
     return Message {
       tone: :bad,
       headline: "Not the day that was ordered",
-      detail: shortfall(game.commission, game.events),
+      detail: shortfall(game.commission, game.events, game.throw),
     }
   }
 

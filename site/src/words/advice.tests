@@ -21,7 +21,7 @@ fn expect_sound_advice(throw: Throw) {
   events = records[throw.cottage]
   for commission in Commission.all {
     if commission.is_met(events) { continue }
-    remark = shortfall(commission, events)
+    remark = shortfall(commission, events, throw)
     if remark.starts_with("The sun turned back") or remark.contains("sank back") {
       expect remark.ends_with(due)
     } else {
@@ -51,4 +51,19 @@ test "the advice after a near miss is what trying every place would show" (miss:
   }
 
   expect_sound_advice(Throw { speed: miss.speed, heading, spin, cottage: miss.cottage })
+}
+
+test "one place in 360 is enough, even if it's the last" {
+  throw = Throw { speed: 340, heading: 265, spin: -58, cottage: 358 }
+  expect_sound_advice(throw)
+  :seen(_, record) = outcome_of(throw) else panic("the planet was lost")
+  expect shortfall(:double_sunrise, record.events, throw).ends_with(" Try moving the cottage.")
+}
+
+test "a sun that's undone at most places, but always takes too long to come back, is a dead end" {
+  throw = Throw { speed: 306, heading: 334, spin: -168, cottage: 359 }
+  expect_sound_advice(throw)
+  :seen(_, record) = outcome_of(throw) else panic("the planet was lost")
+  expect shortfall(:double_sunrise, record.events, throw)
+    .ends_with(" Change the spin or the orbit.")
 }

@@ -2,25 +2,28 @@
 // verdict.
 import ../rules/calendar { date, weeks }
 import ../rules/commissions { Commission, lingering_percent }
+import ../rules/cottage_search { place_for_double_sunrise }
 import ../rules/findings { crossings, dawns_by_year, double_within, rises_twice, spans }
 import ../rules/record { Event }
+import ../rules/throw { Throw }
 
-pub fn shortfall(commission: Commission, events: [Event]) -> Text {
+// The reason comes from the events alone. The throw that made them is only needed for advice.
+pub fn shortfall(commission: Commission, events: [Event], throw: Throw) -> Text {
   if not events.any(event => event.is_sunrise()) { return "The cottage never saw a sunrise." }
 
   match commission {
-    :double_sunrise => about_double_sunrise(events)
+    :double_sunrise => about_double_sunrise(events, throw)
     :two_dawns => about_dawns(events)
     :lingering_noon => about_longest_noon(events)
     :western_dawn => about_lapse(events, findings.first_eastern_dawn(events), "rose in the east")
     :shy_sun => about_lapse(events, findings.first_noon(events), "stood overhead")
     :endless_day => about_endless_day(events)
     :three_noons => about_noon_count(events)
-    :encore => about_encore(events)
+    :encore => about_encore(events, throw)
   }
 }
 
-fn about_double_sunrise(events: [Event]) -> Text {
+fn about_double_sunrise(events: [Event], throw: Throw) -> Text {
   seen = crossings(events)
   for i in 2..seen.size {
     if rises_twice(seen[i - 2], seen[i - 1], seen[i]) {
@@ -30,7 +33,7 @@ fn about_double_sunrise(events: [Event]) -> Text {
   }
 
   if not events.any(event => event.sight is :turn(_)) { return "The sun never turned back." }
-  "{about_turning_back(seen)} Try moving the cottage."
+  "{about_turning_back(seen)} {advice_for(throw)}"
 }
 
 // This is for a sun that turned back, but never rose twice running on one horizon.
@@ -48,6 +51,11 @@ fn about_turning_back(seen: [Event]) -> Text {
   }
 
   "The sun turned back, but never undid a sunrise."
+}
+
+fn advice_for(throw: Throw) -> Str {
+  if place_for_double_sunrise(throw) is not none { return "Try moving the cottage." }
+  "Moving the cottage won't be enough. Change the spin or the orbit."
 }
 
 fn about_dawns(events: [Event]) -> Text {
@@ -82,7 +90,7 @@ fn about_noon_count(events: [Event]) -> Text {
   "The best day had {most.with_noun("noon", "noons")}."
 }
 
-fn about_encore(events: [Event]) -> Text {
-  if not Commission.double_sunrise.is_met(events) { return about_double_sunrise(events) }
+fn about_encore(events: [Event], throw: Throw) -> Text {
+  if not Commission.double_sunrise.is_met(events) { return about_double_sunrise(events, throw) }
   "There was a double sunrise, but that day didn't end in a double sunset."
 }

@@ -4,7 +4,7 @@ import ../rules/calendar { date, last_tick, ticks_per_week, weeks, year_of }
 import ../rules/commissions { Commission }
 import ../rules/observe { outcome_of }
 import ../rules/record { Event, Record, Side, Zone }
-import ../rules/throw { Throw }
+import ../rules/throw { Throw, first_throw }
 import ./remarks { shortfall }
 
 fn is_on_same_horizon(a: Event, b: Event) -> Bool {
@@ -92,11 +92,13 @@ fn truths_about(events: [Event]) -> List<Text> {
   truths
 }
 
-fn expect_true_reasons(events: [Event]) {
+fn expect_true_reasons(events: [Event], throw: Throw) {
   truths = truths_about(events)
   for commission in Commission.all {
     if commission.is_met(events) { continue }
-    (reason, _) = shortfall(commission, events).cut_text(" Try moving")
+    reason = shortfall(commission, events, throw)
+      .replace(" Try moving the cottage.", "")
+      .replace(" Moving the cottage won't be enough. Change the spin or the orbit.", "")
     expect truths.has(reason)
   }
 }
@@ -112,12 +114,13 @@ test "no reason is untrue, however the sun moves" (start: Zone, moves: List<Move
     record.move_sun(at, move.toward)
   }
 
-  expect_true_reasons(record.events)
+  expect_true_reasons(record.events, first_throw)
 }
 
 test "no reason is untrue, wherever a throw's cottage stands" (throw: Throw) {
   for cottage in 0..360 by 30 {
-    :seen(_, record) = outcome_of(Throw { ..throw, cottage }) else return
-    expect_true_reasons(record.events)
+    moved = Throw { ..throw, cottage }
+    :seen(_, record) = outcome_of(moved) else return
+    expect_true_reasons(record.events, moved)
   }
 }
