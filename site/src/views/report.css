@@ -31,3 +31,7 @@
   .report { flex-direction: column; align-items: stretch; min-height: 9.8rem; padding-block: 10px; }
   .next { flex: 1; }
 }
+
+@media (width < 25rem) {
+  .report { min-height: 10.7rem; }
+}

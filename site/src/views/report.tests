@@ -1,4 +1,4 @@
-import test_tabs
+import test_tabs { css }
 import ../playing { detail, headline, open_page, text_of, throw_and_skip }
 
 with test_tabs
@@ -41,4 +41,19 @@ test "of the undone sunrises in a dead end, the first is given" {
 test "the opening throw only needs its cottage moved" {
   expect reason_for_miss("double_sunrise.300.62.215.97")
     == "The sun turned back, but never undid a sunrise. Try moving the cottage."
+}
+
+test "the cottage's slider stays put when it clears the longest reason" {
+  tab = open_page("/?throw=double_sunrise.300.62.135.0")
+  for width in [320, 360, 400, 780, 1100] {
+    tab.resize(width, 1600)
+    tab.type("Cottage", "0")
+    throw_and_skip(tab)
+    expect detail(tab).ends_with(
+      "before it rose again. Moving the cottage won't be enough. Change the spin or the orbit."
+    )
+    slider = tab.bounding_box(css("#knob-cottage"))
+    tab.type("Cottage", "1")
+    expect tab.bounding_box(css("#knob-cottage")) == slider
+  }
 }
