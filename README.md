@@ -21,13 +21,14 @@ The cottage watches for three years, and then you get the verdict, which you can
 - A throw that escapes or hits the star is reported at once, and earns nothing.
 - The reason for a miss never says anything that the record contradicts.
 - A sunrise is undone when the next sunset is on the same horizon. If the sun turned back but never rose twice running on one horizon, a missed double sunrise gets the date of the first undone sunrise and what came next, or is told that there was none. So does an encore with no double sunrise.
-- Only those reasons come with advice. It's to move the cottage if any of its 360 places would give a double sunrise with the same speed, heading and spin, and otherwise to change the spin or the orbit.
+- Only those reasons come with advice. It's to move the cottage if any of its 360 places would give a double sunrise with the same speed, heading and spin, and otherwise to change the spin or the orbit. A letter's hint is general, and doesn't depend on the throw.
 
 The brief left these open:
 
 - A year is one orbit, of 52 weeks, and spin is set in turns a year. The cottage is on the equator, and the planet has no tilt. East is counterclockwise from the cottage, whichever way it spins.
 - The sun rises or sets when its center crosses the horizon. It's noon while it's within 15° of overhead.
 - A planet has escaped once it's four times as far away as it started, even if it would have fallen back in the end. The star's radius is a tenth of that starting distance.
+- A double sunrise or sunset has to fit in 26 weeks. So an encore whose day sets, rises and sets more slowly than that is told that it didn't end in a double sunset.
 - A throw is judged for the commission that's chosen. Changing either one before the verdict calls the planet back, unpaid.
 - The pictures aren't to scale. The planet is far too large, a nearer sun rides a smaller arch, and time slows down near the star. None of that touches the record.
 
