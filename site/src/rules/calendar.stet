@@ -13,6 +13,7 @@ pub type Tick = Int where 0 <= it <= last_tick
 pub fn year_of(tick: Tick) -> Int {
   claim 1 <= result <= years_watched
   claim tick == 0 or (result - 1) * ticks_per_year < tick <= result * ticks_per_year
+  claim if tick == 0 { result == 1 }
 
   max(tick - 1, 0) / ticks_per_year + 1
 }

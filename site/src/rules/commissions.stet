@@ -26,6 +26,10 @@ pub fn Commission.is_met(self, events: [Event]) -> Bool {
   claim if self == :double_sunrise { result == terms.double_sunrise(events) }
   claim if self == :two_dawns { result == terms.two_dawns(events) }
   claim if self == :lingering_noon and result { terms.lingering_noon(events) }
+  claim if self == :western_dawn { result == terms.western_dawn(events) }
+  claim if self == :shy_sun { result == terms.shy_sun(events) }
+  claim if self == :endless_day { result == terms.endless_day(events) }
+  claim if self == :encore { result == terms.encore(events) }
 
   // Nobody pays for a cottage that never saw the sun rise.
   claim if result {

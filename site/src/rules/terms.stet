@@ -1,7 +1,7 @@
-// The terms of the three main commissions, stated apart from the judge's code so that it can be
+// The terms in each commission's letter, stated apart from the judge's code so that it can be
 // proved against them. None of this runs.
 import ./calendar { ticks_per_week, year_of }
-import ./record { Event, Side }
+import ./record { Event, Side, Sight }
 
 pub spec fn double_sunrise(events: [Event]) -> Bool {
   crossings = events.filter(event => event.is_crossing())
@@ -30,6 +30,50 @@ pub spec fn lingering_noon(events: [Event]) -> Bool {
         }
       }
     }
+  }
+}
+
+pub spec fn western_dawn(events: [Event]) -> Bool {
+  rises_every_year(events) and every event in events {
+    if event.sight is :sunrise(side) { side == :west }
+  }
+}
+
+pub spec fn shy_sun(events: [Event]) -> Bool {
+  rises_every_year(events)
+    and every event in events { event.sight != :noon_begins and event.sight != :noon_ends }
+}
+
+pub spec fn endless_day(events: [Event]) -> Bool {
+  any dawn in 0..events.size {
+    events[dawn].is_sunrise()
+      and events[dawn].at <= 52 * ticks_per_week
+      and every i in dawn + 1..events.size { not events[i].is_crossing() }
+  }
+}
+
+pub spec fn encore(events: [Event]) -> Bool {
+  crossings = events.filter(event => event.is_crossing())
+  any i in 0..crossings.size - 5 {
+    any morning: Side { is_double(crossings, i, :sunrise(morning), :sunset(morning)) }
+      and any evening: Side {
+        is_double(crossings, i + 3, :sunset(evening), :sunrise(evening))
+      }
+  }
+}
+
+// Whether something is done, undone and done again, all within 26 weeks.
+spec fn is_double(crossings: [Event], i: Int, done: Sight, undone: Sight) -> Bool {
+  0 <= i < crossings.size - 2
+    and crossings[i].sight == done
+    and crossings[i + 1].sight == undone
+    and crossings[i + 2].sight == done
+    and crossings[i + 2].at - crossings[i].at <= 26 * ticks_per_week
+}
+
+spec fn rises_every_year(events: [Event]) -> Bool {
+  every year in 1..=3 {
+    any event in events { event.is_sunrise() and year_of(event.at) == year }
   }
 }
 
