@@ -25,10 +25,11 @@ pub const lingering_percent = 40
 pub fn Commission.is_met(self, events: [Event]) -> Bool {
   claim if self == :double_sunrise { result == terms.double_sunrise(events) }
   claim if self == :two_dawns { result == terms.two_dawns(events) }
-  claim if self == :lingering_noon and result { terms.lingering_noon(events) }
+  claim if self == :lingering_noon { result == terms.lingering_noon(events) }
   claim if self == :western_dawn { result == terms.western_dawn(events) }
   claim if self == :shy_sun { result == terms.shy_sun(events) }
   claim if self == :endless_day { result == terms.endless_day(events) }
+  claim if self == :three_noons { result == terms.three_noons(events) }
   claim if self == :encore { result == terms.encore(events) }
 
   // Nobody pays for a cottage that never saw the sun rise.
@@ -62,6 +63,8 @@ fn has_two_dawns_a_year(events: [Event]) -> Bool { dawns_by_year(events).all(daw
 fn has_dawn_each_year(events: [Event]) -> Bool { dawns_by_year(events).all(dawns => dawns > 0) }
 
 fn has_lingering_noon(events: [Event]) -> Bool {
+  claim result == terms.lingering_noon(events)
+
   noons = spans(events, :noon)
   spans(events, :day).any(
     day => noons.any(

@@ -1,6 +1,7 @@
 // The things that a commission can look for in a list of events.
 import ./calendar { ticks_per_week, year_of, years_watched }
 import ./record { Event }
+import ./terms
 
 pub const double_within = 26 * ticks_per_week
 
@@ -68,9 +69,27 @@ fn Period.ends_with(self, event: Event) -> Bool {
 pub fn spans(events: [Event], period: Period) -> List<Span> {
   claim every span in result { is_whole(events, period, span) }
 
+  // None is overlooked, and none is listed twice.
+  claim every last in 0..events.size {
+    every first in 0..last {
+      if terms_call_it(period, events, first, last) { result.has(Span { first, last }) }
+    }
+  }
+
+  claim every later in 0..result.size {
+    every earlier in 0..later { result[earlier].last < result[later].first }
+  }
+
   var found = List<Span>(), began: Size? = none
   for at, event in events {
     invariant if began is some(first) { is_under_way(events, period, first, at) }
+    invariant every first in 0..at {
+      if is_under_way(events, period, first, at) { began == first }
+    }
+
+    invariant every span: Span {
+      if span.last < at and is_whole(events, period, span) { found.has(span) }
+    }
 
     if period.begins_with(event) {
       began = at
@@ -84,8 +103,35 @@ pub fn spans(events: [Event], period: Period) -> List<Span> {
 }
 
 pub fn most_noons_in_a_day(events: [Event]) -> Int? {
-  noons = spans(events, :noon)
-  spans(events, :day).map(day => noons.count(noon => day.holds(noon))).max()
+  claim (result is some(most) and most >= 3) == terms.three_noons(events)
+
+  (days, noons) = (spans(events, :day), spans(events, :noon))
+  prove every day in days {
+    (noons.count(noon => day.holds(noon)) >= 3)
+      == terms.has_three_noons(events, day.first, day.last)
+  } by {
+    counts_to_three(day, noons)
+  }
+
+  days.map(day => noons.count(noon => day.holds(noon))).max()
+}
+
+proof fn counts_to_three(day: Span, noons: [Span]) {
+  spec count = noons.count(noon => day.holds(noon))
+  claim (count >= 1) == any i in 0..noons.size { day.holds(noons[i]) }
+  claim (count >= 2) == any j in 0..noons.size {
+    any i in 0..j { day.holds(noons[i]) and day.holds(noons[j]) }
+  }
+
+  claim (count >= 3) == any k in 0..noons.size {
+    any j in 0..k {
+      any i in 0..j {
+        day.holds(noons[i]) and day.holds(noons[j]) and day.holds(noons[k])
+      }
+    }
+  }
+
+  if noons.size > 0 { counts_to_three(day, noons[..noons.size - 1]) }
 }
 
 spec fn is_under_way(events: [Event], period: Period, first: Int, until: Int) -> Bool {
@@ -100,4 +146,12 @@ spec fn is_whole(events: [Event], period: Period, span: Span) -> Bool {
   span.last < events.size
     and is_under_way(events, period, span.first, span.last)
     and period.ends_with(events[span.last])
+}
+
+spec fn terms_call_it(period: Period, events: [Event], first: Int, last: Int) -> Bool {
+  if period == :day {
+    terms.is_day(events, first, last)
+  } else {
+    terms.is_noon(events, first, last)
+  }
 }

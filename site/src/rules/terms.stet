@@ -52,6 +52,31 @@ pub spec fn endless_day(events: [Event]) -> Bool {
   }
 }
 
+pub spec fn three_noons(events: [Event]) -> Bool {
+  any dusk in 0..events.size {
+    any dawn in 0..dusk {
+      is_day(events, dawn, dusk) and has_three_noons(events, dawn, dusk)
+    }
+  }
+}
+
+pub spec fn has_three_noons(events: [Event], dawn: Int, dusk: Int) -> Bool {
+  any third in dawn + 1..dusk {
+    any second in dawn + 1..third {
+      any first in dawn + 1..second {
+        comes_and_goes(events, first, dusk)
+          and comes_and_goes(events, second, dusk)
+          and comes_and_goes(events, third, dusk)
+      }
+    }
+  }
+}
+
+// Whether a noon begins with this event, and is over before dusk.
+spec fn comes_and_goes(events: [Event], first: Int, dusk: Int) -> Bool {
+  any last in first..dusk { is_noon(events, first, last) }
+}
+
 pub spec fn encore(events: [Event]) -> Bool {
   crossings = events.filter(event => event.is_crossing())
   any i in 0..crossings.size - 5 {
@@ -77,16 +102,16 @@ spec fn rises_every_year(events: [Event]) -> Bool {
   }
 }
 
-spec fn is_day(events: [Event], dawn: Int, dusk: Int) -> Bool {
+pub spec fn is_day(events: [Event], dawn: Int, dusk: Int) -> Bool {
   0 <= dawn < dusk < events.size
     and events[dawn].is_sunrise()
     and events[dusk].is_sunset()
     and every i in dawn + 1..dusk { not events[i].is_crossing() }
 }
 
-spec fn is_noon(events: [Event], first: Int, last: Int) -> Bool {
+pub spec fn is_noon(events: [Event], first: Int, last: Int) -> Bool {
   0 <= first < last < events.size
     and events[first].sight == :noon_begins
     and events[last].sight == :noon_ends
-    and every i in first + 1..last { events[i].sight != :noon_ends }
+    and every i in first + 1..last { events[i].sight is not :noon_begins | :noon_ends }
 }
