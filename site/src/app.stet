@@ -4,7 +4,9 @@ import widgets/toasts
 import widgets/tooltips
 import ./game
 import ./hand
+import ./rules/calendar { last_tick }
 import ./rules/commissions { all_fees }
+import ./rules/ledger { Ledger }
 import ./views/controls { Controls }
 import ./views/help { Help }
 import ./views/orbit_view { OrbitView }
@@ -13,6 +15,19 @@ import ./views/report { Report }
 import ./views/share { Share }
 import ./views/sky_view { SkyView }
 import ./views/timeline { Timeline }
+
+// The page pays only once the three years have been seen or skipped, and only for the commission
+// that's chosen and the throw that's shown. That goes for any handler, even one that's added later.
+claim before game.settle(commission, throw) {
+  commission == game.commission
+    and throw == game.throw
+    and game.phase is :watching(playback)
+    and playback.seen == last_tick
+}
+
+// There's no other way to be paid, or to change what's saved.
+claim never uses Ledger.settle except [game.settle]
+claim never uses Storage.set except [game.settle]
 
 view Page() {
   <div class="workshop dark" on.keydown.escape={hand.cancel()}>

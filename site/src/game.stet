@@ -93,5 +93,9 @@ fn change_playback(change: fn(edit Playback)) {
 }
 
 fn settle(ordered: Commission, thrown: Throw) {
-  @has_earned = @saved.change(it => it.settle(ordered, thrown))
+  @has_earned = @saved.change(it => {
+    claim before Ledger.settle(_, commission, throw) { commission == ordered and throw == thrown }
+
+    it.settle(ordered, thrown)
+  })
 }
