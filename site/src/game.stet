@@ -9,15 +9,16 @@ import ./rules/planet { Planet }
 import ./rules/playback { Playback }
 import ./rules/pose { Pose }
 import ./rules/record { Event }
-import ./rules/throw { Throw, first_throw }
+import ./rules/round { Round }
+import ./rules/throw { Throw }
 import ./rules/track { Sample, track_of }
 import ./draw/frames { each_frame }
 
-pub type Phase = aiming | watching(Playback) | losing(seconds: F64)
+var round = Round()
+pub live commission = @round.commission
+pub live throw = @round.throw
+pub live phase = @round.phase
 
-pub var commission = Commission.double_sunrise
-pub var throw = first_throw
-pub var phase = Phase.aiming
 pub var is_fast = false
 
 // Whether the throw that's being watched is the one that earned the fee.
@@ -45,20 +46,12 @@ pub live pose = match (@phase, @planet) {
   else => Pose.in_hand(@throw)
 }
 
-// Any change calls the planet back, so what's shown always belongs to the throw that's set.
-pub fn aim(changed: Throw) {
-  @throw = changed
-  @phase = :aiming
-}
-
-pub fn choose(chosen: Commission) {
-  if chosen != @commission { @phase = :aiming }
-  @commission = chosen
-}
+pub fn aim(changed: Throw) { @round.aim(changed) }
+pub fn choose(chosen: Commission) { @round.choose(chosen) }
 
 pub fn launch() {
   @has_earned = false
-  @phase = if @outcome is :lost(_) { :losing(0.0) } else { :watching(Playback()) }
+  @round.launch()
 }
 
 pub fn replay(earlier: Throw) {
@@ -77,7 +70,7 @@ task pass_time {
 }
 
 fn advance(seconds: F64) {
-  if @phase is :losing(so_far) { @phase = :losing(so_far + seconds) }
+  @round.prolong_loss(seconds)
   haste = if @is_fast { 4.0 } else { 1.0 }
   if @planet is some(planet) {
     change_playback((edit it) => it.advance(planet, haste * seconds))
@@ -85,11 +78,7 @@ fn advance(seconds: F64) {
 }
 
 fn change_playback(change: fn(edit Playback)) {
-  var changed = @playback else return
-  was_complete = changed.is_complete()
-  change(edit changed)
-  @phase = :watching(changed)
-  if changed.is_complete() and not was_complete { settle(@commission, @throw) }
+  if @round.change_playback(change) { settle(@commission, @throw) }
 }
 
 fn settle(ordered: Commission, thrown: Throw) {

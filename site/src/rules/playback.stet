@@ -6,18 +6,24 @@ import ./planet { Planet }
 pub type Playback { pub readonly now: Tick, pub readonly seen: Tick, pub readonly is_playing: Bool }
   claim @now <= @seen
   claim if @is_playing { @now < last_tick }
+  // What's been seen ends at the furthest moment that has been played or skipped to.
+  claim every method { @seen == max(old @seen, @now) }
 
 pub fn Playback.new() -> Playback { Playback { now: 0, seen: 0, is_playing: true } }
 
 pub fn Playback.is_complete(self) -> Bool { @seen == last_tick }
 
 pub fn Playback.advance(edit self, planet: Planet, seconds: F64) {
+  claim if not old @is_playing { identical(self, old self) }
+
   if @is_playing {
     @move_to(nearest_tick(in_years(@now) + seconds / seconds_a_year(planet, @now)))
   }
 }
 
 pub fn Playback.pause_at(edit self, tick: Tick) {
+  claim @now == tick and not @is_playing
+
   @is_playing = false
   @move_to(tick)
 }

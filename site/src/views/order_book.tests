@@ -71,6 +71,42 @@ test "choosing another commission calls the planet back, but choosing the same o
   expect headline(tab) == "Not the day that was ordered" and purse(tab) == "0 of 200 crowns"
 }
 
+fn throw_and_stop_in_last_week(tab: BrowserTab) {
+  tab.click("Throw")
+  chart = tab.bounding_box(css("#chart"))
+  tab.point_at(css("#chart"), 48.0 + (chart.width - 54.0) * 51.5 / 52.0, chart.height - 20.0)
+  tab.pointer_down()
+  tab.pointer_up()
+  expect text_of(tab, "#date") == "Year 3, week 52"
+}
+
+test "nothing is paid until the very end, which the timeline can reach too" {
+  tab = aim_for_two_dawns()
+  throw_and_stop_in_last_week(tab)
+  wait(2s)
+  expect purse(tab) == "0 of 200 crowns" and tab.is_visible("Skip to the verdict")
+  tab.press_in("Time", "right")
+  expect purse(tab) == "10 of 200 crowns" and detail(tab).ends_with("You earn 10 crowns.")
+}
+
+test "a change in the last week starts the watch again, and only what's then set is paid for" {
+  tab = aim_for_two_dawns()
+  throw_and_stop_in_last_week(tab)
+  choose(tab, "Dawn in the west")
+  tab.press_in("Time", "right")
+  throw_and_stop_in_last_week(tab)
+  tab.type("Spin", "0")
+  tab.press_in("Time", "right")
+  tab.click("Throw")
+  expect text_of(tab, "#date") == "Year 1, week 1" and purse(tab) == "0 of 200 crowns"
+  tab.click("Skip to the verdict")
+  expect text_of(tab, ".fee") == "20 | 10 | 20 | Paid | 20 | 30 | 40 | 50"
+
+  tab.type("Spin", "300")
+  tab.click("Watch your winning throw")
+  expect tab.value("Spin") == "0"
+}
+
 test "two tabs with winning throws in flight are paid once between them" {
   (first, second) = (aim_for_two_dawns(), aim_for_two_dawns())
   for button in ["Throw", "Skip to the verdict"] {
