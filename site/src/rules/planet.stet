@@ -19,6 +19,13 @@ pub fn Planet.facing(self, tick: Tick) -> F64 {
 // half a turn overhead, and three quarters on the western horizon.
 pub fn Planet.sun_angle(self, tick: Tick) -> F64 { @facing(tick) - @orbit.angle_at(in_years(tick)) }
 
+// The same in whole degrees, which is what the record goes by.
+pub fn Planet.sun_degrees(self, tick: Tick) -> Int {
+  // Without rounding, a sun that stands still on the horizon would flicker with the last bit.
+  thousandths = (@sun_angle(tick).to_degrees() * 1000.0).round().to_int_clamped()
+  thousandths.floor_div(1000)
+}
+
 // The sun stops whenever the planet goes round the star just as fast as it spins.
 pub fn Planet.turns(self) -> List<Turn> {
   anomaly = @orbit.anomaly_with_rate(@spin_with_orbit()) else return []

@@ -18,7 +18,7 @@ pub fn Event.is_crossing(self) -> Bool { @is_sunrise() or @is_sunset() }
 // The four parts of the sun's circle round the cottage.
 pub type Zone = below | eastern | overhead | western
 
-table step(from: Zone, toward: Side) -> (Zone, Sight) {
+pub table sun_step(from: Zone, toward: Side) -> (Zone, Sight) {
   :below    | :west => (:eastern, :sunrise(:east))
   :eastern  | :west => (:overhead, :noon_begins)
   :overhead | :west => (:western, :noon_ends)
@@ -71,11 +71,12 @@ pub fn Record.new(zone: Zone) -> Record { Record { events: [], zone, now: 0 } }
 pub fn Record.move_sun(edit self, at: Tick, toward: Side) {
   proved require at >= @now
   claim @events.size == old @events.size + 1 and @events[..old @events.size] == old @events
-  claim @events[old @events.size].at == at
+  claim @events[old @events.size].at == at and @now == at
+  claim (@zone, @events[old @events.size].sight) == sun_step(old @zone, toward)
   claim @events[old @events.size].is_sunrise() == (old @zone == :below)
   claim @events[old @events.size].is_sunset() == (@zone == :below)
 
-  (zone, sight) = step(@zone, toward)
+  (zone, sight) = sun_step(@zone, toward)
   @events.push(Event { at, sight })
   @zone = zone
   @now = at
