@@ -26,3 +26,7 @@ test "the next commission is one that's still open" {
   expect all_paid_but([:two_dawns]).next_open(:shy_sun) == :two_dawns
   expect all_paid_but([]).next_open(:shy_sun) is none
 }
+
+test "a ledger reads back as it was saved" (ledger: Ledger) {
+  expect json.try_decode<Ledger>(json.encode(ledger)) == ledger
+}
