@@ -117,3 +117,44 @@ test "two tabs with winning throws in flight are paid once between them" {
   expect (purse(first), purse(second)) == ("10 of 200 crowns", "10 of 200 crowns")
   expect detail(second).ends_with("You've already been paid for this one.")
 }
+
+// In the order of the book. The judge is proved against rules/terms.stet, which was written from
+// these words, so a letter can't change unless that does.
+const letters: List<Text> = [
+  "The sun rises, sets and rises again on the same horizon, all within 26 weeks.",
+  "Each of the three years has exactly two sunrises.",
+  "One unbroken noon (11:00 to 13:00) fills at least 40% of a day, from sunrise to sunset.",
+  "Every year has a sunrise, and every sunrise is in the west.",
+  "Every year has a sunrise, but it's never noon (11:00 to 13:00).",
+  "The sun rises in the first year, and then stays up to the end of the third.",
+  "Noon (11:00 to 13:00) comes and goes at least three times between a sunrise and the next sunset.",
+  "A day opens with a double sunrise and closes with a double sunset, each within 26 weeks.",
+]
+
+test "each letter gives its terms and pays its fee, until the purse is full" {
+  set_time_limit(120s)
+  tab = open_page()
+  for i, (speed, heading, spin, cottage, fee, total) in [
+    (300, 62, 215, 55, 20, 20),
+    (300, 90, 300, 0, 10, 30),
+    (267, 90, 150, 90, 20, 50),
+    (300, 62, 0, 97, 10, 60),
+    (250, 90, 100, 90, 20, 80),
+    (300, 90, 110, 75, 30, 110),
+    (230, 90, 150, 90, 40, 150),
+    (267, 90, 150, 0, 50, 200),
+  ] {
+    if i > 0 {
+      expect headline(tab) == "Commission fulfilled"
+      tab.click("Next commission")
+    }
+
+    expect text_of(tab, ".terms") == letters[i]
+    set_throw(tab, speed: speed, heading: heading, spin: spin, cottage: cottage)
+    throw_and_skip(tab)
+    expect detail(tab).ends_with("You earn {fee} crowns.") and purse(tab) == "{total} of 200 crowns"
+  }
+
+  expect headline(tab) == "That's every commission fulfilled!"
+  expect text_of(tab, ".report button") == "Aim again"
+}
