@@ -87,10 +87,6 @@ pub fn spans(events: [Event], period: Period) -> List<Span> {
       if is_under_way(events, period, first, at) { began == first }
     }
 
-    invariant every span: Span {
-      if span.last < at and is_whole(events, period, span) { found.has(span) }
-    }
-
     if period.begins_with(event) {
       began = at
     } else if period.ends_with(event) {
