@@ -26,6 +26,9 @@ pub fn Ledger.new() -> Ledger {
 }
 
 pub fn Ledger.crowns(self) -> Int {
+  claim result
+    == Commission.all.sum(commission => if @has_paid(commission) { Int(commission.fee) } else { 0 })
+
   // The purse never shows more than there is to win.
   claim 0 <= result <= all_fees
 

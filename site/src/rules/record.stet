@@ -15,6 +15,19 @@ pub fn Event.is_sunrise(self) -> Bool { @sight is :sunrise(_) }
 pub fn Event.is_sunset(self) -> Bool { @sight is :sunset(_) }
 pub fn Event.is_crossing(self) -> Bool { @is_sunrise() or @is_sunset() }
 
+// The code and its claims both use those three, so a slip in one would otherwise go unnoticed.
+pub proof fn names_each_crossing(at: Tick, side: Side) {
+  spec rise = Event { at, sight: :sunrise(side) }
+  spec set = Event { at, sight: :sunset(side) }
+  claim rise.is_crossing() and rise.is_sunrise() and not rise.is_sunset()
+  claim set.is_crossing() and set.is_sunset() and not set.is_sunrise()
+  claim every event: Event {
+    if event.sight is :noon_begins | :noon_ends | :turn(_) {
+      not event.is_crossing() and not event.is_sunrise() and not event.is_sunset()
+    }
+  }
+}
+
 // The four parts of the sun's circle round the cottage.
 pub type Zone = below | eastern | overhead | western
 
