@@ -30,24 +30,43 @@ The brief left these open:
 - A planet has escaped once it's four times as far away as it started, even if it would have fallen back in the end. The star's radius is a tenth of that starting distance.
 - A double sunrise or sunset has to fit in 26 weeks. So an encore whose day sets, rises and sets more slowly than that is told that it didn't end in a double sunset.
 - A throw is judged for the commission that's chosen. Changing either one before the verdict calls the planet back, unpaid.
+- Saved winnings that can't be read count as none, and the player isn't told. The next win sets the damaged text aside, under the key `ledger.unread`. An award that can be read is taken on trust, even if it was written by hand.
 - The pictures aren't to scale. The planet is far too large, a nearer sun rides a smaller arch, and time slows down near the star. None of that touches the record.
 
 ## What's proved, and what's tested
 
-`stet prove` shows these, for calls that return:
+`stet prove` shows what's in each list, for calls that return. The paragraph after it says where that stops.
+
+### The record
 
 - In every record, sunrises and sunsets alternate, and the events are in order of time.
-- A double sunrise, and two dawns a year, are accepted exactly when the events meet their terms.
-- A lingering noon is accepted only if the events meet its terms. That it's never wrongly refused is only tested.
-- No commission is accepted without a sunrise. The rest of the other five's terms are only tested.
-- The ledger pays a commission's fee exactly when the judge accepts the throw and it hasn't been paid before. A throw that's found to be lost leaves the ledger as it was.
-- When the search behind "Try moving the cottage" finds a place, the same throw from that place meets the double sunrise's terms. That it never overlooks a place, and that the advice follows what it found, are only tested, against a trial of all 360.
+- Each sunrise, sunset, and beginning or end of noon is dated to a moment at which the computed sun crosses that very line, in that direction. So it names the right horizon. The record ends with the sun in the part of the sky where it then is.
 
-The physics is only tested. Orbits, escapes and collisions are compared with a step-by-step model of gravity, and the record with regular looks at the sky and with Mercury. Tests also show that each commission can be met, and hold the reason for every kind of miss against the record. All that the page does is only tested too: reporting a loss at once, its figures and pictures, interrupted drags, saving, and links.
+Where the sun is computed to be is only tested, and so are its turns, and that the record misses nothing. Orbits, escapes and collisions are compared with a step-by-step model of gravity, and one day with Mercury's. A lookout with its own geometry checks each event, and looks four times a week for any day, night, noon or turn that's missing.
+
+### The judge
+
+- Each of the eight commissions is accepted exactly when the events meet its terms, whatever the events are.
+- No commission is accepted without a sunrise.
+- When the search behind "Try moving the cottage" finds a place, the same throw from that place meets the double sunrise's terms.
+
+The terms are those in rules/terms.stet. That they mean what the letters say is for a reader to check, helped by hand-written cases, and a test fails if a letter's terms are reworded. Tests show that each commission can be met, and hold the reason for every kind of miss against the record. That the search never overlooks a place, and that the advice follows what it found, are tested against a trial of all 360.
+
+### The winnings
+
+- The ledger pays a commission's fee exactly when the judge accepts the throw and it hasn't been paid before. A throw that's found to be lost leaves the ledger as it was.
+- An award keeps the throw that won it, and no later throw drops or changes an award.
+- The crowns are the fees of the commissions that have been paid, each counted once.
+- The page asks the ledger to pay only once the three years have been seen or skipped, and only for the commission that's chosen and the throw that's set. Nothing else on the page can reach the ledger's payment or write to what's saved.
+- Changing the commission or the throw calls the planet back, and each throw is watched from its start. A throw that's found to be lost is lost from the moment that it's thrown, and is never watched.
+
+The proof about the page covers every handler, and relies on Stet's experimental model of pages. It doesn't say that the page ever does pay. That's tested, by playing all eight commissions, and so is saving, in one tab and in two. Saved winnings are checked at run time, as they're read, for a commission that's paid twice or a throw that's out of range. They aren't judged again.
+
+No proof says what the page shows. Its reports of a loss or a verdict, its figures and pictures, interrupted drags and links are only tested.
 
 ## The code
 
-In site/src, rules/ has the physics, the record, the judge, the search for a better cottage and the ledger, with no page in them. words/ has what the page says, draw/ paints the canvases, and views/ has the markup. game.stet and hand.stet hold the state.
+In site/src, rules/ has the physics, the record, the judge, the search for a better cottage, the round that's being played and the ledger, with no page in them. terms.stet and faithful.stet there say what the judge and the record are proved against. words/ has what the page says, draw/ paints the canvases, and views/ has the markup. game.stet and hand.stet hold the state, and app.stet has the claims about when the page pays.
 
 The page uses Stet's look, icons, tabs, dialog, toasts and tooltips. It leaves out three parts that might have fitted:
 
