@@ -43,6 +43,13 @@ test "the opening throw only needs its cottage moved" {
     == "The sun turned back, but never undid a sunrise. Try moving the cottage."
 }
 
+// This sun rises in Year 2, week 11, has three noons and begins a fourth, and is still up at the
+// end.
+test "noons in a day that the watch cut short aren't denied" {
+  expect reason_for_miss("three_noons.352.82.110.72")
+    == "The best whole day had 0 noons. One that had more was cut short by the start or the end of the three years."
+}
+
 test "the cottage's slider stays put when it clears the longest reason" {
   tab = open_page("/?throw=double_sunrise.300.62.135.0")
   for width in [320, 360, 400, 780, 1100] {
