@@ -44,6 +44,23 @@ fn truths_about_doubles(events: [Event]) -> List<Text> {
   truths
 }
 
+// A reader of the timeline also counts the days, and the noons, that the watch cut short.
+fn most_noons_shown(events: [Event]) -> Int {
+  var days: List<List<Event>> = [[]]
+  for event in events {
+    if event.is_crossing() { days.push([]) }
+    if event.sight is :noon_begins | :noon_ends { days[days.size - 1].push(event) }
+  }
+
+  noons = days.map(edges => if edges.first()?.sight == :noon_ends {
+    edges.size / 2 + 1
+  } else {
+    edges.size.ceil_div(2)
+  })
+
+  noons.max() else 0
+}
+
 fn truths_about_noons(events: [Event]) -> List<Text> {
   var noon_counts = List<Int>(), shares = List<Int>()
   for i, dawn in events {
@@ -58,6 +75,7 @@ fn truths_about_noons(events: [Event]) -> List<Text> {
 
   [
     match noon_counts.max() {
+      some(most) if most < most_noons_shown(events) => "The best whole day had {most.with_noun("noon", "noons")}. One that had more was cut short by the start or the end of the three years."
       some(most) => "The best day had {most.with_noun("noon", "noons")}."
       none => "No day ran from a sunrise to a sunset."
     },
