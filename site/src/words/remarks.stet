@@ -87,7 +87,26 @@ fn about_endless_day(events: [Event]) -> Text {
 
 fn about_noon_count(events: [Event]) -> Text {
   most = findings.most_noons_in_a_day(events) else return "No day ran from a sunrise to a sunset."
-  "The best day had {most.with_noun("noon", "noons")}."
+  noons = most.with_noun("noon", "noons")
+  if most == most_noons_in_any_daylight(events) { return "The best day had {noons}." }
+  "The best whole day had {noons}. One that had more was cut short by the start or the end of the three years."
+}
+
+// Unlike the judge, this also counts the days and the noons that the watch cut short.
+fn most_noons_in_any_daylight(events: [Event]) -> Int {
+  var most = 0, noons = 0
+  for event in events {
+    match event.sight {
+      :sunrise(_) | :sunset(_) => noons = 0
+      :noon_begins => noons += 1
+      :noon_ends => noons = max(noons, 1)
+      :turn(_) => {}
+    }
+
+    most = max(most, noons)
+  }
+
+  most
 }
 
 fn about_encore(events: [Event], throw: Throw) -> Text {
