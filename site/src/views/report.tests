@@ -50,6 +50,12 @@ test "noons in a day that the watch cut short aren't denied" {
     == "The best whole day had 0 noons. One that had more was cut short by the start or the end of the three years."
 }
 
+// In Year 3 this sun sets in week 2, rises in week 17 and sets in week 29, all in the west.
+test "an encore that set twice too slowly is told how slowly" {
+  expect reason_for_miss("encore.214.121.165.145")
+    == "There was a double sunrise, but that day's two sunsets were 26.9 weeks apart. The limit is 26.0 weeks."
+}
+
 test "the cottage's slider stays put when it clears the longest reason" {
   tab = open_page("/?throw=double_sunrise.300.62.135.0")
   for width in [320, 360, 400, 780, 1100] {
