@@ -19,14 +19,11 @@ fn truths_about_doubles(events: [Event]) -> List<Text> {
     if not dawn.is_sunrise() or not is_on_same_horizon(dawn, dusk) { continue }
     sank = "The sun rose in {date(dawn.at)} and sank back, but"
     match seen.get(i + 2) {
-      some(next) if is_on_same_horizon(dawn, next) => truths.push(
-        if next.at - dawn.at > 26 * ticks_per_week {
+      some(next) if is_on_same_horizon(dawn, next) => if next.at - dawn.at > 26 * ticks_per_week {
+        truths.push(
           "The sun rose twice, but {weeks(next.at - dawn.at)} apart. The limit is 26.0 weeks."
-        } else {
-          // This is only said of a miss, and the judge has tests of its own.
-          "There was a double sunrise, but that day didn't end in a double sunset."
-        }
-      )
+        )
+      }
       _ if has_undone => {}
       some(_) => truths.push("{sank} next rose on the other horizon.")
       none => truths.push("{sank} the three years ended before it rose again.")
@@ -42,6 +39,37 @@ fn truths_about_doubles(events: [Event]) -> List<Text> {
   }
 
   truths
+}
+
+// The ticks from the first of these crossings to the third, if all three are on one horizon.
+fn time_to_repeat(seen: [Event]) -> Int? {
+  [first, second, third, ..] = seen else return none
+  if is_on_same_horizon(first, second) and is_on_same_horizon(first, third) {
+    third.at - first.at
+  } else {
+    none
+  }
+}
+
+fn truths_about_encores(events: [Event]) -> List<Text> {
+  var evenings = List<Int?>()
+  seen = events.filter(event => event.is_crossing())
+  for i, dawn in seen {
+    if dawn.is_sunrise()
+        and time_to_repeat(seen[i..]) is some(morning)
+        and morning <= 26 * ticks_per_week {
+      evenings.push(time_to_repeat(seen[i + 3..]))
+    }
+  }
+
+  gaps = evenings.filter_map(evening => evening)
+  if gaps.is_empty() and not evenings.is_empty() {
+    return ["There was a double sunrise, but that day didn't end in a double sunset."]
+  }
+
+  gaps.map(
+    gap => "There was a double sunrise, but that day's two sunsets were {weeks(gap)} apart. The limit is 26.0 weeks."
+  )
 }
 
 // A reader of the timeline also counts the days, and the noons, that the watch cut short.
@@ -89,7 +117,8 @@ fn truths_about_noons(events: [Event]) -> List<Text> {
 fn truths_about(events: [Event]) -> List<Text> {
   dawns = events.filter(event => event.is_sunrise())
   counts = [1, 2, 3].map(year => dawns.count(dawn => year_of(dawn.at) == year))
-  var truths = truths_about_doubles(events) + truths_about_noons(events)
+  var truths =
+    truths_about_doubles(events) + truths_about_encores(events) + truths_about_noons(events)
   truths.push("The three years had {counts[0]}, {counts[1]} and {counts[2]} sunrises.")
   match dawns.last() {
     some(last) => if year_of(last.at) > 1 {
