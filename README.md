@@ -28,7 +28,8 @@ The brief left these open:
 - A year is one orbit, of 52 weeks, and spin is set in turns a year. The cottage is on the equator, and the planet has no tilt. East is counterclockwise from the cottage, whichever way it spins.
 - The sun rises or sets when its center crosses the horizon. It's noon while it's within 15° of overhead.
 - A planet has escaped once it's four times as far away as it started, even if it would have fallen back in the end. The star's radius is a tenth of that starting distance.
-- A double sunrise or sunset has to fit in 26 weeks. So an encore whose day sets, rises and sets more slowly than that is told that it didn't end in a double sunset.
+- A double sunrise or sunset has to fit in 26 weeks. One that's slower is told how long it took.
+- Noons count only in a day that runs from a sunrise to a sunset. If one that the watch cut short had more, a missed "Three noons" says so.
 - A throw is judged for the commission that's chosen. Changing either one before the verdict calls the planet back, unpaid.
 - Saved winnings that can't be read count as none, and the player isn't told. The next win sets the damaged text aside, under the key `ledger.unread`. An award that can be read is taken on trust, even if it was written by hand.
 - The pictures aren't to scale. The planet is far too large, a nearer sun rides a smaller arch, and time slows down near the star. None of that touches the record.

@@ -34,6 +34,12 @@ pub fn rises_twice(first: Event, second: Event, third: Event) -> Bool {
   second.sight == :sunset(side) and third.sight == :sunrise(side)
 }
 
+// The same for a sun that sets, rises and sets.
+pub fn sets_twice(first: Event, second: Event, third: Event) -> Bool {
+  :sunset(side) = first.sight else return false
+  second.sight == :sunrise(side) and third.sight == :sunset(side)
+}
+
 pub fn is_double_sunrise(crossings: [Event], at: Size) -> Bool {
   at + 2 < crossings.size
     and rises_twice(crossings[at], crossings[at + 1], crossings[at + 2])
@@ -41,10 +47,8 @@ pub fn is_double_sunrise(crossings: [Event], at: Size) -> Bool {
 }
 
 pub fn is_double_sunset(crossings: [Event], at: Size) -> Bool {
-  if at + 2 >= crossings.size { return false }
-  :sunset(side) = crossings[at].sight else return false
-  crossings[at + 1].sight == :sunrise(side)
-    and crossings[at + 2].sight == :sunset(side)
+  at + 2 < crossings.size
+    and sets_twice(crossings[at], crossings[at + 1], crossings[at + 2])
     and crossings[at + 2].at - crossings[at].at <= double_within
 }
 

@@ -111,5 +111,15 @@ fn most_noons_in_any_daylight(events: [Event]) -> Int {
 
 fn about_encore(events: [Event], throw: Throw) -> Text {
   if not Commission.double_sunrise.is_met(events) { return about_double_sunrise(events, throw) }
+
+  seen = crossings(events)
+  for dusk in 3..seen.size - 2 {
+    if findings.is_double_sunrise(seen, dusk - 3)
+        and findings.sets_twice(seen[dusk], seen[dusk + 1], seen[dusk + 2]) {
+      gap = weeks(seen[dusk + 2].at - seen[dusk].at)
+      return "There was a double sunrise, but that day's two sunsets were {gap} apart. The limit is {weeks(double_within)}."
+    }
+  }
+
   "There was a double sunrise, but that day didn't end in a double sunset."
 }
