@@ -1,5 +1,5 @@
 import test_tabs { BrowserTab, css, wait }
-import ../playing { color_in, detail, is_pink, open_page, set_throw, text_of }
+import ../playing { color_in, detail, is_pink, open_page, set_throw, text_of, throw_and_skip }
 
 with test_tabs
 
@@ -68,5 +68,27 @@ test "the sun's wake shows where it has been, and not where it's going" {
     for _ in 0..17 { tab.press_in("Time", "right") }
     wait(500ms)
     expect is_pink(color_in(tab, "#sky", 0.5, 0.23)) == has_doubled_back
+  }
+}
+
+test "going back to a sunrise shows the day, and going back to a sunset shows the night" {
+  tab = open_page()
+  throw_and_skip(tab)
+  for (entry, name) in [
+    ("Sunset in the west Year 1, week 16", "The cottage by night"),
+    ("Sunrise in the east Year 1, week 32", "The cottage by day"),
+  ] {
+    tab.click(entry)
+    expect tab.name_of(css("#sky")) == name
+  }
+}
+
+test "a sun that's locked on the horizon doesn't flicker between day and night" {
+  tab = open_page()
+  set_throw(tab, spin: 100, cottage: 270)
+  tab.click("Throw")
+  for _ in 0..8 {
+    wait(250ms)
+    expect tab.name_of(css("#sky")) == "The cottage by night"
   }
 }
