@@ -22,7 +22,7 @@ pub fn draw_globe(surface: Surface, at: Vector, radius: F64, pose: Pose) {
   })
 
   surface.place(at, radius, -pose.position.angle(), () => draw_night_side(surface))
-  surface.place(at, radius, tilt, () => draw_cottage(surface, pose.sun_height() < 0.0))
+  surface.place(at, radius, tilt, () => draw_cottage(surface, not pose.is_day()))
 }
 
 fn draw_night_side(surface: Surface) {

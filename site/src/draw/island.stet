@@ -97,7 +97,7 @@ fn draw_cottage(sky: Sky) {
 // The player stands by the cottage, and points at the sun while it's up.
 fn draw_watcher(sky: Sky) {
   (shoulder, coat) = (Vector(16.0, -2.2), 0xf2b134)
-  arm = if sky.pose.sun_height() > 0.0 { sky.pose.sun_angle() + pi / 2.0 } else { pi / 2.0 }
+  arm = if sky.pose.is_day() { sky.pose.sun_angle() + pi / 2.0 } else { pi / 2.0 }
   for x in [15.3, 16.2] { sky.surface.box(x, 0.0, 0.5, 2.0, sky.light.on(0x2a3050)) }
   shape(sky, coat, [(15.3, -2.8), (16.7, -2.8), (17.2, 0.6), (14.8, 0.6)])
   sky.surface.line([shoulder, shoulder + Vector.polar(2.8, arm)], sky.light.on(coat), width: 0.6)

@@ -29,3 +29,5 @@ pub fn Pose.sun_angle(self) -> F64 { @facing - @position.angle() }
 
 // From -1 at midnight to 1 overhead.
 pub fn Pose.sun_height(self) -> F64 { -@sun_angle().cos() }
+
+pub fn Pose.is_day(self) -> Bool { @sun_height() >= 0.0 }

@@ -10,7 +10,7 @@ import ../rules/pose { seconds_to_lose }
 
 var scenery_seconds = 0.0
 
-live is_day = game.pose.sun_height() >= 0.0
+live is_day = game.pose.is_day()
 
 fn draw(surface: Surface, seconds: F64) {
   if not Window.matches_media("(prefers-reduced-motion: reduce)") { @scenery_seconds += seconds }
