@@ -20,9 +20,11 @@ pub fn Planet.facing(self, tick: Tick) -> F64 {
 pub fn Planet.sun_angle(self, tick: Tick) -> F64 { @facing(tick) - @orbit.angle_at(in_years(tick)) }
 
 // The same in whole degrees, which is what the record goes by.
-pub fn Planet.sun_degrees(self, tick: Tick) -> Int {
+pub fn Planet.sun_degrees(self, tick: Tick) -> Int { whole_degrees(@sun_angle(tick)) }
+
+pub fn whole_degrees(sun_angle: F64) -> Int {
   // Without rounding, a sun that stands still on the horizon would flicker with the last bit.
-  thousandths = (@sun_angle(tick).to_degrees() * 1000.0).round().to_int_clamped()
+  thousandths = (sun_angle.to_degrees() * 1000.0).round().to_int_clamped()
   thousandths.floor_div(1000)
 }
 

@@ -1,6 +1,6 @@
 // Where the planet is at one moment, and which way it's turned. The pictures are drawn from this.
 import ./calendar { Tick, in_years }
-import ./planet { Planet }
+import ./planet { Planet, whole_degrees }
 import ./throw { Throw, start }
 import ./vector { Vector }
 
@@ -30,4 +30,5 @@ pub fn Pose.sun_angle(self) -> F64 { @facing - @position.angle() }
 // From -1 at midnight to 1 overhead.
 pub fn Pose.sun_height(self) -> F64 { -@sun_angle().cos() }
 
-pub fn Pose.is_day(self) -> Bool { @sun_height() >= 0.0 }
+// This rounds as the record does. On the horizon, the sign of the sun's height is only noise.
+pub fn Pose.is_day(self) -> Bool { 90 <= whole_degrees(@sun_angle()).floor_mod(360) < 270 }
