@@ -84,6 +84,27 @@ test "time follows a drag until it's let go, and the arrow keys move it a week" 
   expect text_of(tab, "#date") == "Year 3, week 20"
 }
 
+test "leaving the window lets go of time, since the button may come up elsewhere" {
+  tab = throw_plain_planet()
+  point_to(tab, 1, 5.5)
+  tab.pointer_down()
+  tab.hide()
+  tab.show()
+  point_to(tab, 3, 20.5)
+  expect text_of(tab, "#date") == "Year 1, week 6"
+}
+
+test "a second finger on the timeline doesn't move time, or end the first one's drag" {
+  (tab, chart) = (throw_plain_planet(), css("#chart"))
+  tab.finger_down(chart, place_of(tab, 1, 5.5).0, 20.0)
+  tab.finger_move(chart, place_of(tab, 1, 15.5).0, 20.0)
+  tab.finger_down(chart, place_of(tab, 3, 40.5).0, 100.0, finger: 2)
+  tab.finger_up(finger: 2)
+  expect text_of(tab, "#date") == "Year 1, week 16"
+  tab.finger_move(chart, place_of(tab, 1, 25.5).0, 20.0)
+  expect text_of(tab, "#date") == "Year 1, week 26"
+}
+
 // A second at four times the speed is 4 / 8.6 of this planet's year, or 24.2 weeks.
 test "fast forward is four times as fast, and pause holds" {
   tab = throw_plain_planet()
