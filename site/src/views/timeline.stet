@@ -56,7 +56,16 @@ fn step(weeks: Int) {
 }
 
 view Chart() {
-  var is_scrubbing = false
+  // The pointer that's dragging time, if there is one.
+  var scrubber: Int? = none
+
+  // A button that's let go in another window is never reported.
+  task let_go_on_leaving {
+    loop {
+      await Window.wait_for(["blur"])
+      @scrubber = none
+    }
+  }
 
   <canvas
     id="chart"
@@ -70,19 +79,23 @@ view Chart() {
     on.keydown.left.prevent={step(-1)}
     on.keydown.right.prevent={step(1)}
     on.pointerdown={
-      @is_scrubbing = event.button == 0
+      if event.button != 0 or (@scrubber is some(pointer) and pointer != event.id) { return }
+      @scrubber = event.id
 
       // A finger that lands here may only be scrolling the page.
-      if @is_scrubbing and not event.touch { scrub(event) }
+      if not event.touch { scrub(event) }
     }
     on.pointermove={
-      if @is_scrubbing and (not event.touch or event.dx.abs() > event.dy.abs()) { scrub(event) }
+      if @scrubber == event.id and (not event.touch or event.dx.abs() > event.dy.abs()) {
+        scrub(event)
+      }
     }
     on.pointerup={
-      if @is_scrubbing { scrub(event) }
-      @is_scrubbing = false
+      if @scrubber != event.id { return }
+      @scrubber = none
+      scrub(event)
     }
-    on.pointercancel={@is_scrubbing = false}
+    on.pointercancel={if @scrubber == event.id { @scrubber = none }}
     on.mount={await animate(element, (surface, _) => draw(surface))}
   ></canvas>
 }
