@@ -24,6 +24,17 @@ test "a twist adds as many turns as the hand made, up to the limit" {
   expect tab.value("Spin") == "375" and headline(tab) == "Ready to throw"
 }
 
+test "pulling straight out from the middle twists nothing" {
+  tab = open_page()
+  set_throw(tab)
+  middle = tab.bounding_box(css("#dial")).width / 2.0
+  tab.point_at(css("#dial"), middle + 1.0, middle)
+  tab.pointer_down()
+  tab.point_at(css("#dial"), middle - 50.0, middle)
+  tab.pointer_up()
+  expect tab.value("Spin") == "200"
+}
+
 test "dragging the cottage moves it, and leaves the spin alone" {
   tab = open_page()
   set_throw(tab)
