@@ -35,6 +35,27 @@ test "pulling straight out from the middle twists nothing" {
   expect tab.value("Spin") == "200"
 }
 
+// Each stop is a distance along one line through the middle, as a fraction of the width.
+test "only going round the planet twists it, and no move toward or away from its middle" {
+  set_time_limit(120s)
+  tab = open_page()
+  set_throw(tab)
+  width = tab.bounding_box(css("#dial")).width
+  strokes: List<List<F64>> = [[0.0, 0.4], [-0.02, 0.4], [0.45, 0.0, 0.4], [-0.45, 0.0, 0.4]]
+  for degrees in 0..360 by 45 {
+    for stops in strokes {
+      for i, reach in stops {
+        at = (Vector(0.5, 0.5) + Vector.polar(reach, F64(degrees).to_radians())) * width
+        tab.point_at(css("#dial"), at.x, at.y)
+        if i == 0 { tab.pointer_down() }
+      }
+
+      tab.pointer_up()
+      expect tab.value("Spin") == "200"
+    }
+  }
+}
+
 test "dragging the cottage moves it, and leaves the spin alone" {
   tab = open_page()
   set_throw(tab)
