@@ -9,12 +9,14 @@ import ../rules/throw { Throw, degrees_of, top_spin }
 import ../rules/vector { Vector }
 
 // `wound` is the spin before it's rounded, so that many small moves add up.
-type Hold = cottage | spin(wound: F64, angle: F64)
+type Hold = cottage | spin(wound: F64, last: Vector?)
 
 var hold = Hold.cottage
 
-fn from_middle(event: PointerEvent) -> Vector {
-  Vector(event.x - event.width / 2.0, event.height / 2.0 - event.y)
+// This is none at the very middle, where the smallest move would swing the angle wildly.
+fn from_middle(event: PointerEvent) -> Vector? {
+  offset = Vector(event.x - event.width / 2.0, event.height / 2.0 - event.y)
+  if offset.length() < 6.0 { none } else { offset }
 }
 
 fn grab(event: PointerEvent) {
@@ -23,23 +25,23 @@ fn grab(event: PointerEvent) {
   if is_on_cottage(Vector(event.x, event.y), Vector(event.width, event.height), game.pose) {
     @hold = :cottage
   } else {
-    @hold = :spin(F64(game.throw.spin), from_middle(event).angle())
+    @hold = :spin(F64(game.throw.spin), from_middle(event))
   }
 }
 
 fn twist(event: PointerEvent) {
-  // At the very middle, the smallest move would swing the angle wildly.
-  offset = from_middle(event)
-  if not hand.drag(event) or offset.length() < 6.0 { return }
+  if not hand.drag(event) { return }
 
-  match @hold {
-    :cottage => game.aim(Throw { ..game.throw, cottage: degrees_of(offset) })
-    :spin(wound, angle) => {
-      turned = (offset.angle() - angle + pi).floor_mod(tau) - pi
+  match (@hold, from_middle(event)) {
+    (:cottage, some(offset)) => game.aim(Throw { ..game.throw, cottage: degrees_of(offset) })
+    (:cottage, none) => {}
+    (:spin(wound, some(last)), some(offset)) => {
+      turned = (offset.angle() - last.angle() + pi).floor_mod(tau) - pi
       spin = (wound + 100.0 * turned / tau).clamp(-F64(top_spin), F64(top_spin))
-      @hold = :spin(spin, offset.angle())
+      @hold = :spin(spin, offset)
       game.aim(Throw { ..game.throw, spin: spin.round().to_int_clamped(-top_spin, top_spin) })
     }
+    (:spin(wound, _), offset) => @hold = :spin(wound, offset)
   }
 }
 
