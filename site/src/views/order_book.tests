@@ -158,3 +158,20 @@ test "each letter gives its terms and pays its fee, until the purse is full" {
   expect headline(tab) == "That's every commission fulfilled!"
   expect text_of(tab, ".report button") == "Aim again"
 }
+
+fn shows_chosen_tab(tab: BrowserTab) -> Bool {
+  wait(500ms)
+  row = tab.bounding_box(css("[role=tablist]"))
+  chosen = tab.bounding_box(css("[role=tab][aria-selected=true]"))
+
+  // A row scrolls by whole pixels.
+  row.x - 1.0 < chosen.x and chosen.x + chosen.width < row.x + row.width + 1.0
+}
+
+test "on a phone, moving on to the next commission brings its name into view" {
+  tab = aim_for_two_dawns()
+  tab.resize(360, 740)
+  throw_and_skip(tab)
+  tab.click("Next commission")
+  expect shows_chosen_tab(tab)
+}
