@@ -175,3 +175,17 @@ test "on a phone, moving on to the next commission brings its name into view" {
   tab.click("Next commission")
   expect shows_chosen_tab(tab)
 }
+
+test "the chosen commission's name is in view, whichever it is and however wide the window" {
+  set_time_limit(120s)
+  tab = open_page()
+  for commission in Commission.all {
+    tab.resize(320, 740)
+    tab.visit("/?throw={commission.name}.300.90.200.0")
+    tab.set_frame_rate(4)
+    for width in [320, 1280, 780, 360] {
+      tab.resize(width, 740)
+      expect shows_chosen_tab(tab)
+    }
+  }
+}
