@@ -1,5 +1,7 @@
 // The list of commissions, and the order for the one that's chosen.
+import browser
 import icons { Icon }
+import page
 import widgets/tabs
 import ../game
 import ../rules/commissions { Commission }
@@ -21,11 +23,24 @@ fn icon_for(commission: Commission) -> icons.Drawing {
 // On a narrow screen the tabs are a row, and take Left and Right in place of Up and Down.
 var is_sidebar = true
 
-task follow_width {
+task fit_tabs {
+  restart on game.commission
+
+  await next_draw()
   loop {
     @is_sidebar = Window.matches_media("(min-width: 68rem)")
+    reveal_chosen()
     await Window.wait_for(["resize"])
   }
+}
+
+// This scrolls the row alone, so the page stays where the player left it.
+fn reveal_chosen() {
+  row = document.query_selector("#order-book [role=tablist]") else return
+  chosen = page.rect("#order-book [aria-selected=true]") else return
+  shown = row.get_bounding_client_rect()
+  row.scroll_left += min(chosen.x - shown.left, 0.0)
+    + max(chosen.x + chosen.width - shown.right, 0.0)
 }
 
 pub view OrderBook() {
