@@ -5,6 +5,7 @@ import ./playing { choose, detail, headline, set_throw, text_of, throw_and_skip 
 with test_tabs
 
 const winner = `{"speed":300,"heading":90,"spin":300,"cottage":0}`
+const damage_notice = "Some of your saved winnings couldn't be read."
 
 fn award(commission: Str, throw: Str = winner) -> Text {
   `{"commission":"` + commission + `","throw":` + throw + "}"
@@ -67,6 +68,12 @@ test "so do winnings that pay twice, or have a commission or a throw that can't 
     award("shy_sun", winner.replace(`,"cottage":0`, "")),
   )
   expect_fresh_start(saved_text([award("encore"), bad_award]))
+}
+
+test "an award that can't be read costs no other, and the player is told" {
+  tab = open_with(saved_text([award("encore"), award("supper"), award("shy_sun")]))
+  expect purse(tab) == "70 of 200 crowns"
+  expect tab.is_visible(damage_notice)
 }
 
 test "winnings that are damaged during a flight don't stop it from being paid" {
