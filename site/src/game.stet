@@ -24,7 +24,7 @@ pub var is_fast = false
 // Whether the throw that's being watched is the one that earned the fee.
 pub var has_earned = false
 
-live saved = storage.slot("ledger", Ledger())
+live saved = storage.slot("ledger", Ledger(), from_text: Ledger.read)
 pub live ledger = @saved.value
 
 pub live outcome = outcome_of(@throw)

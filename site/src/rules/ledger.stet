@@ -25,6 +25,8 @@ pub fn Ledger.new() -> Ledger {
   Ledger {}
 }
 
+pub fn Ledger.read(text: Str) -> Ledger? { json.try_decode<Ledger>(text) }
+
 pub fn Ledger.crowns(self) -> Int {
   claim result
     == Commission.all.sum(commission => if @has_paid(commission) { Int(commission.fee) } else { 0 })

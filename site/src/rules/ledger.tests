@@ -28,5 +28,28 @@ test "the next commission is one that's still open" {
 }
 
 test "a ledger reads back as it was saved" (ledger: Ledger) {
-  expect json.try_decode<Ledger>(json.encode(ledger)) == ledger
+  expect Ledger.read(json.encode(ledger)) == ledger
+}
+
+type Entry = sound(Award) | unknown_commission(Throw) | too_fast(Award) | not_an_award(Int)
+
+fn Entry.saved(self) -> Text {
+  match self {
+    :sound(award) => json.encode(award)
+    :unknown_commission(throw) => `{"commission":"supper","throw":` + json.encode(throw) + "}"
+    :too_fast(award) => json.encode(award).replace(`"speed":`, `"speed":999`)
+    :not_an_award(number) => "{number}"
+  }
+}
+
+test "each commission keeps its first sound award, whatever is saved around it" (
+  entries: List<Entry>,
+) {
+  text = `{"awards":[` + entries.map(entry => entry.saved()).join(",") + "]}"
+  ledger = Ledger.read(text) else Ledger()
+  sound = entries.filter_map(entry => if entry is :sound(award) { award } else { none })
+  for commission in Commission.all {
+    first = sound.first_where(award => award.commission == commission)
+    expect ledger.winning_throw(commission) == first?.throw
+  }
 }
