@@ -31,7 +31,7 @@ The brief left these open:
 - A double sunrise or sunset has to fit in 26 weeks. One that's slower is told how long it took.
 - Noons count only in a day that runs from a sunrise to a sunset. If one that the watch cut short had more, a missed "Three noons" says so.
 - A throw is judged for the commission that's chosen. Changing either one before the verdict calls the planet back, unpaid.
-- Saved winnings that can't be read count as none, and the player isn't told. The next win sets the damaged text aside, under the key `ledger.unread`. An award that can be read is taken on trust, even if it was written by hand.
+- A saved award that's damaged or repeated is left out, the rest are kept, and the player is told. The next win sets the old text aside, under the key `ledger.replaced`, or `ledger.unread` if it wasn't a list of awards at all. An award that can be read is taken on trust, even if it was written by hand.
 - The pictures aren't to scale. The planet is far too large, a nearer sun rides a smaller arch, and time slows down near the star. None of that touches the record.
 
 ## What's proved, and what's tested

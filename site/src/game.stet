@@ -1,8 +1,9 @@
 // The state of the game, and all that a player can do to it.
 import storage
+import widgets/toasts
 import ./rules/calendar { Tick, last_tick }
 import ./rules/commissions { Commission }
-import ./rules/ledger { Ledger }
+import ./rules/ledger { Ledger, is_damaged }
 import ./rules/observe { outcome_of }
 import ./rules/path { path_of }
 import ./rules/planet { Planet }
@@ -24,7 +25,9 @@ pub var is_fast = false
 // Whether the throw that's being watched is the one that earned the fee.
 pub var has_earned = false
 
-live saved = storage.slot("ledger", Ledger(), from_text: Ledger.read)
+const ledger_key = "ledger"
+
+live saved = storage.slot(ledger_key, Ledger(), from_text: Ledger.read, on.outside_change: report_damage())
 pub live ledger = @saved.value
 
 pub live outcome = outcome_of(@throw)
@@ -87,4 +90,12 @@ fn settle(ordered: Commission, thrown: Throw) {
 
     it.settle(ordered, thrown)
   })
+}
+
+task check_winnings { report_damage() }
+
+fn report_damage() {
+  if Storage.get(:local, ledger_key) is some(text) and is_damaged(text) {
+    toasts.show("Some of your saved winnings couldn't be read.", kind: :warning)
+  }
 }

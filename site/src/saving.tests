@@ -45,13 +45,14 @@ test "saved winnings are read back, each with its own throw" {
 fn expect_fresh_start(damaged: Str) {
   tab = open_with(damaged)
   expect (purse(tab), headline(tab)) == ("0 of 200 crowns", "Ready to throw")
+  expect tab.is_visible(damage_notice)
   throw_and_skip(tab)
   expect tab.stored(:local, "ledger") == damaged
   win_two_dawns(tab)
   expect tab.stored(:local, "ledger.unread") == damaged
   expect tab.stored(:local, "ledger") == saved_text([award("two_dawns")])
   tab.reload()
-  expect purse(tab) == "10 of 200 crowns"
+  expect purse(tab) == "10 of 200 crowns" and not tab.is_visible(damage_notice)
 }
 
 test "winnings that aren't a ledger count as none, and are set aside at the next win" {
@@ -59,7 +60,7 @@ test "winnings that aren't a ledger count as none, and are set aside at the next
   expect_fresh_start(each("", "null", `{"awards":7}`, `{"awards":[{"commission":"encore","thr`))
 }
 
-test "so do winnings that pay twice, or have a commission or a throw that can't be" {
+test "an award that pays twice, or has a commission or a throw that can't be, is set aside alone" {
   set_time_limit(120s)
   bad_award = each(
     award("encore"),
@@ -67,7 +68,16 @@ test "so do winnings that pay twice, or have a commission or a throw that can't 
     award("shy_sun", winner.replace(`"speed":300`, `"speed":501`)),
     award("shy_sun", winner.replace(`,"cottage":0`, "")),
   )
-  expect_fresh_start(saved_text([award("encore"), bad_award]))
+  damaged = saved_text([award("encore"), bad_award])
+  tab = open_with(damaged)
+  expect purse(tab) == "50 of 200 crowns" and tab.is_visible(damage_notice)
+  throw_and_skip(tab)
+  expect tab.stored(:local, "ledger") == damaged
+  win_two_dawns(tab)
+  expect tab.stored(:local, "ledger.replaced") == damaged
+  expect tab.stored(:local, "ledger") == saved_text([award("encore"), award("two_dawns")])
+  tab.reload()
+  expect purse(tab) == "60 of 200 crowns" and not tab.is_visible(damage_notice)
 }
 
 test "an award that can't be read costs no other, and the player is told" {
@@ -85,6 +95,14 @@ test "winnings that are damaged during a flight don't stop it from being paid" {
   tab.click("Skip to the verdict")
   expect detail(tab).ends_with("You earn 10 crowns.")
   expect tab.stored(:local, "ledger.unread") == "scribble"
+}
+
+test "the player is told of damage that's done while the page is open" {
+  tab = open_with(saved_text([]))
+  tab.store(:local, "ledger", saved_text([award("encore")]))
+  expect purse(tab) == "50 of 200 crowns" and not tab.is_visible(damage_notice)
+  tab.store(:local, "ledger", saved_text([award("encore"), award("supper")]))
+  expect purse(tab) == "50 of 200 crowns" and tab.is_visible(damage_notice)
 }
 
 test "a saved award is taken on trust, but its throw is judged afresh and earns no more" {

@@ -25,7 +25,21 @@ pub fn Ledger.new() -> Ledger {
   Ledger {}
 }
 
-pub fn Ledger.read(text: Str) -> Ledger? { json.try_decode<Ledger>(text) }
+// Reads saved winnings. An award that's damaged or repeated is left out, and costs no other.
+pub fn Ledger.read(text: Str) -> Ledger? {
+  doc = json.parse(text) catch _ { return none }
+  entries = doc.at("awards").items() catch _ { return none }
+  var ledger = Ledger()
+  for entry in entries {
+    award = entry.decode<Award>() catch _ { continue }
+    if not ledger.has_paid(award.commission) { ledger.awards.push(award) }
+  }
+
+  ledger
+}
+
+// Whether `Ledger.read` has to leave something out.
+pub fn is_damaged(text: Str) -> Bool { json.try_decode<Ledger>(text) is none }
 
 pub fn Ledger.crowns(self) -> Int {
   claim result

@@ -52,4 +52,6 @@ test "each commission keeps its first sound award, whatever is saved around it" 
     first = sound.first_where(award => award.commission == commission)
     expect ledger.winning_throw(commission) == first?.throw
   }
+
+  expect is_damaged(text) == (ledger.awards.size < entries.size)
 }
