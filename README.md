@@ -8,6 +8,14 @@ Throw and spin a small planet, then stand on it to see whether you've made the s
 
 It's written in Stet, whose pages are experimental. It has only been tried in Chromium.
 
+## Questions for the owner
+
+- **Should a saved award be judged again?** One that can be read is trusted, so a player can write their own. Judging it would stop that, but a later change to the physics could then take honest crowns away.
+- **Is four times the starting distance an escape?** A sideways throw from 38.0 to 42.4 km/s would fall back in the end, but is told that it escaped. Allowing those would need a view that shrinks without limit.
+- **Does a sun that starts on the horizon rise?** At exactly 06:00 it counts as up already, and at 18:00 as down. So `endless_day.300.90.110.90` never sees a sunrise, though its mirror image, `endless_day.300.270.-110.270`, wins. Treating them alike would change some verdicts.
+- **Which way is backward?** Pink marks the sun going against its drift over the whole year. Below one turn a year, that's where the planet goes round more slowly than it spins, though "How it works" speaks only of going faster. Pink could follow that text instead.
+- **Should a throw that's being tuned outlast a reload?** It doesn't. The page goes back to the opening throw, or to the last link that was opened or copied.
+
 ## How to play
 
 Choose a commission. Twist the close-up of the planet to set its spin, and drag its cottage into place. Then drag the arrow in the view from space, and let go. The sliders and the Throw button do the same by keyboard. Pink marks where the sun runs backward.
@@ -32,6 +40,7 @@ The brief left these open:
 - Noons count only in a day that runs from a sunrise to a sunset. If one that the watch cut short had more, a missed "Three noons" says so.
 - A throw is judged for the commission that's chosen. Changing either one before the verdict calls the planet back, unpaid.
 - A saved award that's damaged or repeated is left out, the rest are kept, and the player is told. The next win sets the old text aside, under the key `ledger.replaced`, or `ledger.unread` if it wasn't a list of awards at all. An award that can be read is taken on trust, even if it was written by hand.
+- If a win can't be saved, the player is told, and the next verdict tries again. But if another tab has saved meanwhile, this one saves nothing more until it's reloaded, which loses its unsaved wins.
 - The pictures aren't to scale. The planet is far too large, a nearer sun rides a smaller arch, and time slows down near the star. None of that touches the record.
 
 ## What's proved, and what's tested
@@ -56,14 +65,14 @@ The terms are those in rules/terms.stet. That they mean what the letters say is 
 ### The winnings
 
 - The ledger pays a commission's fee exactly when the judge accepts the throw and it hasn't been paid before. A throw that's found to be lost leaves the ledger as it was.
-- An award keeps the throw that won it, and no later throw drops or changes an award.
+- An award keeps the throw that won it, and the ledger never drops or changes an award.
 - The crowns are the fees of the commissions that have been paid, each counted once.
 - The page asks the ledger to pay only once the three years have been seen or skipped, and only for the commission that's chosen and the throw that's set. Nothing else on the page can reach the ledger's payment or write to what's saved.
 - Changing the commission or the throw calls the planet back, and each throw is watched from its start. A throw that's found to be lost is lost from the moment that it's thrown, and is never watched.
 
-The proof about the page covers every handler, and relies on Stet's experimental model of pages. It doesn't say that the page ever does pay. That's tested, by playing all eight commissions, and so is saving, in one tab and in two. Saved winnings are checked at run time, as they're read, for a commission that's paid twice or a throw that's out of range. They aren't judged again.
+The proof about the page covers every handler, and relies on Stet's experimental model of pages. It doesn't say that the page ever does pay. That's tested, by playing all eight commissions. Nor does it say that the ledger which `game.settle` saves is the one that it read, so it's only tested that earlier awards outlast a save, in one tab and in two. That reading keeps every sound award is tested on drawn mixtures of sound and damaged ones. They aren't judged again.
 
-No proof says what the page shows. Its reports of a loss or a verdict, its figures and pictures, interrupted drags and links are only tested.
+No proof says what the page shows. Its reports of a loss or a verdict, its figures and pictures, that those agree with the record about day and night, interrupted drags and links are only tested.
 
 ## The code
 

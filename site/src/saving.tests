@@ -124,3 +124,16 @@ test "a win that can't be saved says so, and costs no earlier award" {
   expect tab.has_text(css("[role=alert]"), "couldn't be saved")
   expect tab.stored(:local, "ledger") == saved
 }
+
+test "a tab whose save failed never erases another tab's win, and goes on saying that it can't save" {
+  tab = open_with(saved_text([]))
+  tab.set_storage_full(true)
+  win_two_dawns(tab)
+  tab.set_storage_full(false)
+  tab.store(:local, "ledger", saved_text([award("encore")]))
+  choose(tab, "Dawn in the west")
+  set_throw(tab, spin: 0)
+  throw_and_skip(tab)
+  expect purse(tab) == "20 of 200 crowns" and tab.has_text(css("[role=alert]"), "couldn't be saved")
+  expect tab.stored(:local, "ledger") == saved_text([award("encore")])
+}
