@@ -27,7 +27,9 @@ pub var has_earned = false
 
 const ledger_key = "ledger"
 
-live saved = storage.slot(ledger_key, Ledger(), from_text: Ledger.read, on.outside_change: report_damage())
+live saved =
+  storage.slot(ledger_key, Ledger(), from_text: Ledger.read, on.outside_change: report_damage())
+
 pub live ledger = @saved.value
 
 pub live outcome = outcome_of(@throw)
