@@ -63,6 +63,18 @@ test "the explanation opens and closes" {
   expect not tab.is_visible("How can a sun rise twice?")
 }
 
+test "the explanation puts the pink on the fast part of the orbit, or on the slow part" {
+  tab = open_page()
+  tab.click("How it works")
+  help = text_of(tab, "dialog")
+  expect help.contains(
+    "From one turn a year upward, the sun runs backward where the planet hurries"
+  )
+  expect help.contains(
+    "Below that, the orbit sets the sun's usual direction, and it runs backward where the planet is slow."
+  )
+}
+
 test "the page fits, and its sliders stay put while the report changes" {
   tab = open_page()
   for width in [360, 780, 1100] {
