@@ -13,7 +13,6 @@ It's written in Stet, whose pages are experimental. It has only been tried in Ch
 - **Should a saved award be judged again?** One that can be read is trusted, so a player can write their own. Judging it would stop that, but a later change to the physics could then take honest crowns away.
 - **Is four times the starting distance an escape?** A sideways throw from 38.0 to 42.4 km/s would fall back in the end, but is told that it escaped. Allowing those would need a view that shrinks without limit.
 - **Does a sun that starts on the horizon rise?** At exactly 06:00 it counts as up already, and at 18:00 as down. So `endless_day.300.90.110.90` never sees a sunrise, though its mirror image, `endless_day.300.270.-110.270`, wins. Treating them alike would change some verdicts.
-- **Which way is backward?** Pink marks the sun going against its drift over the whole year. Below one turn a year, that's where the planet goes round more slowly than it spins, though "How it works" speaks only of going faster. Pink could follow that text instead.
 - **Should a throw that's being tuned outlast a reload?** It doesn't. The page goes back to the opening throw, or to the last link that was opened or copied.
 
 ## How to play
@@ -28,6 +27,7 @@ The cottage watches for three years, and then you get the verdict, which you can
 - A commission is judged only from the record's ordered events and their times. Its letter gives the terms, and it pays once.
 - A throw that escapes or hits the star is reported at once, and earns nothing.
 - The reason for a miss never says anything that the record contradicts.
+- Pink marks where the sun goes against its drift over the whole year, and what the page says about it agrees with where it's drawn. From one turn a year upward, it's where the planet hurries. Below that it's where the planet is slow, and the forecast says so.
 - A sunrise is undone when the next sunset is on the same horizon. If the sun turned back but never rose twice running on one horizon, a missed double sunrise gets the date of the first undone sunrise and what came next, or is told that there was none. So does an encore with no double sunrise.
 - Only those reasons come with advice. It's to move the cottage if any of its 360 places would give a double sunrise with the same speed, heading and spin, and otherwise to change the spin or the orbit. A letter's hint is general, and doesn't depend on the throw.
 
@@ -72,7 +72,7 @@ The terms are those in rules/terms.stet. That they mean what the letters say is 
 
 The proof about the page covers every handler, and relies on Stet's experimental model of pages. It doesn't say that the page ever does pay. That's tested, by playing all eight commissions. Nor does it say that the ledger which `game.settle` saves is the one that it read, so it's only tested that earlier awards outlast a save, in one tab and in two. That reading keeps every sound award is tested on drawn mixtures of sound and damaged ones. They aren't judged again.
 
-No proof says what the page shows. Its reports of a loss or a verdict, its figures and pictures, that those agree with the record about day and night, interrupted drags and links are only tested.
+No proof says what the page shows. Its reports of a loss or a verdict, its figures and pictures, that those agree with the record about day and night and with the forecast about the pink, interrupted drags and links are only tested.
 
 ## The code
 

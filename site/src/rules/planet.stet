@@ -51,13 +51,17 @@ pub fn Planet.turns(self) -> List<Turn> {
 // The anomalies between which the sun runs against its drift over the whole year.
 pub fn Planet.backward_stretch(self) -> (F64, F64)? {
   anomaly = try @orbit.anomaly_with_rate(@spin_with_orbit())
-  if @spin_with_orbit() >= 1.0 { (-anomaly, anomaly) } else { (anomaly, tau - anomaly) }
+  if @spin_sets_drift() { (-anomaly, anomaly) } else { (anomaly, tau - anomaly) }
 }
 
 pub fn Planet.is_sun_backward(self, tick: Tick) -> Bool {
   outruns_spin = @orbit.rate_at(in_years(tick)) > @spin_with_orbit()
-  @backward_stretch() is not none and outruns_spin == (@spin_with_orbit() >= 1.0)
+  @backward_stretch() is not none and outruns_spin == @spin_sets_drift()
 }
+
+// From one turn a year upward, the spin sets the sun's usual direction, and it can only run backward
+// where the planet hurries. Below that the orbit sets it, and it can only where the planet is slow.
+pub fn Planet.spin_sets_drift(self) -> Bool { @spin_with_orbit() >= 1.0 }
 
 fn Planet.spin_with_orbit(self) -> F64 { @orbit.sense * F64(@throw.spin) / 100.0 }
 

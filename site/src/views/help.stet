@@ -19,9 +19,14 @@ pub view Help() {
         <p>
           "A planet's spin carries the sun across its sky, and its trip round the star drags the "
           "sun back. On a stretched orbit, the planet hurries when it's close. If it swings round "
-          "faster than it spins, the sun stops and "
+          "faster than it spins for only part of the year, the sun stops and "
           <b class="backward">"runs backward"</b>
-          ", which is pink in every picture. This really happens on Mercury."
+          " for a while, which is pink in every picture."
+        </p>
+        <p>
+          "From one turn a year upward, the sun runs backward where the planet hurries, as really "
+          "happens on Mercury. Below that, the orbit sets the sun's usual direction, and it runs "
+          "backward where the planet is slow."
         </p>
         <ol>
           <li><b>"Twist"</b> " the close-up of the planet to set its spin."</li>

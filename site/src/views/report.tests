@@ -95,3 +95,14 @@ test "a slow spin or a backspin with no pink is told that its sun won't turn bac
   expect forecast_for(each("shy_sun.300.62.30.97", "shy_sun.300.62.-80.97"))
     == "This sun will never turn back. For that, the planet has to swing round the star faster than it spins, but only for part of the year."
 }
+
+test "the spin's slider stays put when the pink changes sides, and the forecast its length" {
+  tab = open_page("/?throw=shy_sun.300.62.100.97")
+  for width in [320, 360, 400, 736, 780, 1088] {
+    tab.resize(width, 1600)
+    tab.type("Spin", "100")
+    slider = tab.bounding_box(css("#knob-spin"))
+    tab.type("Spin", "99")
+    expect detail(tab).starts_with(slow_pink) and tab.bounding_box(css("#knob-spin")) == slider
+  }
+}

@@ -33,5 +33,11 @@ pub fn forecast(planet: Planet) -> Text {
     else return "This sun will never turn back. For that, the planet has to swing round the star faster than it spins, but only for part of the year."
 
   (from, to) = (sundial(planet.sun_angle(first.at)), sundial(planet.sun_angle(second.at)))
-  "The sun runs backward where the path is pink. Its first turns are at {from} and {to} on the sundial."
+  pink = if planet.spin_sets_drift() {
+    "The sun runs backward where the path is pink."
+  } else {
+    "Below one turn a year, the sun runs backward on the slow part of the orbit, where the path is pink."
+  }
+
+  "{pink} Its first turns are at {from} and {to} on the sundial."
 }
