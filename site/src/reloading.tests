@@ -1,0 +1,102 @@
+// What a reload brings back.
+import test_tabs { BrowserTab, css, wait }
+import ./playing { choose, headline, open_page, readings, set_throw, text_of, throw_and_skip }
+
+with test_tabs
+
+const opening = "A double sunrise | 30.0 km/s | 62° | 2.15 turns a year | starts at 06:28"
+const encore = "An encore at each end | 26.7 km/s | 90° | 1.50 turns a year | starts at 00:00"
+
+fn setting(tab: BrowserTab) -> Text {
+  "{text_of(tab, "[aria-selected=true] .title")} | {readings(tab)}"
+}
+
+fn state(tab: BrowserTab) -> (Text, Text, Text) {
+  (setting(tab), headline(tab), text_of(tab, ".purse"))
+}
+
+test "a reload keeps the commission and the throw, before a win and after it" {
+  tab = open_page()
+  choose(tab, "An encore at each end")
+  set_throw(tab, speed: 267, spin: 150)
+  tab.reload()
+  expect state(tab) == (encore, "Ready to throw", "0 of 200 crowns")
+  throw_and_skip(tab)
+  expect state(tab) == (encore, "Commission fulfilled", "50 of 200 crowns")
+  tab.reload()
+  expect state(tab) == (encore, "Ready to throw", "50 of 200 crowns")
+}
+
+test "tuning outlasts the link that was opened or copied, and each tab keeps its own" {
+  tab = open_page("/?throw=encore.267.90.155.0")
+  tab.type("Spin", "150")
+  tab.reload()
+  expect setting(tab) == encore
+  tab.click("Copy a link to this throw")
+  link = tab.copied() else panic("no link was copied")
+  tab.type("Spin", "151")
+  tab.reload()
+  expect tab.value("Spin") == "151"
+
+  friend = open_page(link[link.find_last('/') else 0..])
+  expect setting(friend) == encore
+  expect setting(open_page()) == opening
+  friend.type("Spin", "149")
+  tab.reload()
+  friend.reload()
+  expect (tab.value("Spin"), friend.value("Spin")) == ("151", "149")
+}
+
+test "a reload during a winning flight calls the planet back, unpaid" {
+  tab = open_page("/?throw=encore.267.90.150.0")
+  tab.click("Throw")
+  wait(6s)
+  expect text_of(tab, "#date").starts_with("Year 1") and tab.count(css(".diary li")) > 0
+  tab.reload()
+  tab.set_frame_rate(1)
+  wait(40s)
+  expect state(tab) == (encore, "Ready to throw", "0 of 200 crowns")
+  expect tab.count(css(".diary li")) == 0
+}
+
+test "a throw that would be lost comes back with its warning, even once it's been thrown" {
+  tab = open_page("/?throw=encore.267.90.150.0")
+  tab.type("Speed", "500")
+  if each(false, true) { tab.click("Throw") }
+  tab.reload()
+  expect (tab.value("Speed"), headline(tab)) == ("500", "This throw would escape")
+}
+
+// Each slide is eight moves. Over 15 seconds, that's more changes than a browser lets a page make
+// to its address.
+fn drag_about(tab: BrowserTab, target: Str) {
+  box = tab.bounding_box(css(target))
+  tab.finger_down(css(target), 0.75 * box.width, 0.4 * box.height)
+  for slide in 0..50 {
+    wait(300ms)
+    tab.finger_move(css(target), (0.3 + F64(slide % 2) * 0.35) * box.width, 0.4 * box.height)
+  }
+
+  tab.finger_up()
+}
+
+test "a long drag is kept as it was let go, a canceled one isn't, and Back gains no steps" {
+  set_time_limit(120s)
+  tab = open_page("/?throw=encore.267.90.150.0")
+  tab.visit("/")
+  drag_about(tab, each("#orbit", "#knob-spin"))
+  let_go = setting(tab)
+  tab.reload()
+  expect setting(tab) == let_go and let_go != opening
+
+  tab.point_at(css("#orbit"), 60.0, 60.0)
+  tab.pointer_down()
+  tab.point_at(css("#orbit"), 90.0, 250.0)
+  expect setting(tab) != let_go
+  tab.press("escape")
+  tab.pointer_up()
+  tab.reload()
+  expect setting(tab) == let_go
+  tab.back()
+  expect tab.address() == "/?throw=encore.267.90.150.0"
+}
