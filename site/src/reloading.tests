@@ -1,6 +1,9 @@
 // What a reload brings back.
 import test_tabs { BrowserTab, css, wait }
 import ./playing { choose, headline, open_page, readings, set_throw, text_of, throw_and_skip }
+import ./rules/commissions { Commission }
+import ./rules/link { Link }
+import ./rules/throw { Throw }
 
 with test_tabs
 
@@ -99,4 +102,102 @@ test "a long drag is kept as it was let go, a canceled one isn't, and Back gains
   expect setting(tab) == let_go
   tab.back()
   expect tab.address() == "/?throw=encore.267.90.150.0"
+}
+
+// All that a player can do to the commission, the throw or the address.
+type Step =
+  | choose(Commission)
+  | slide(Throw)
+  | nudge
+  | fling
+  | twist
+  | cancel_drag
+  | copy_link_in_drag
+  | take_next_step
+  | watch_winner
+  | copy_link
+  | open(Link)
+  | open_broken_link
+  | reload
+
+type Steps = List<Step> where it.size <= 4
+
+fn begin_drag(tab: BrowserTab, canvas: Str) {
+  tab.point_at(css(canvas), 60.0, 20.0)
+  tab.pointer_down()
+  tab.point_at(css(canvas), 140.0, 60.0)
+}
+
+fn take_step(tab: BrowserTab, step: Step) {
+  match step {
+    :choose(commission) => choose(tab, commission.title)
+    :slide(to) =>
+      set_throw(tab, speed: to.speed, heading: to.heading, spin: to.spin, cottage: to.cottage)
+    :nudge => tab.click("Increase cottage")
+    :fling | :twist => {
+      begin_drag(tab, if step == :fling { "#orbit" } else { "#dial" })
+      tab.pointer_up()
+    }
+    :cancel_drag | :copy_link_in_drag => {
+      begin_drag(tab, "#orbit")
+      if step == :copy_link_in_drag { tab.press_in("Copy a link to this throw", "enter") }
+      tab.press("escape")
+      tab.pointer_up()
+    }
+    :take_next_step => tab.click(css(".next"))
+    :watch_winner => if tab.is_visible("Watch your winning throw") {
+      tab.click("Watch your winning throw")
+    }
+    :copy_link => tab.click("Copy a link to this throw")
+    :open(link) => {
+      tab.visit("/?throw={link.code()}")
+      expect ["Speed", "Heading", "Spin", "Cottage"].map(knob => tab.value(knob)).join(".")
+        == link.code().cut('.').1
+      expect setting(tab).starts_with(link.commission.title)
+    }
+    :open_broken_link => {
+      tab.visit("/?throw=supper")
+      expect tab.is_visible("The throw in that link couldn't be read.") and setting(tab) == opening
+    }
+    :reload => expect_harmless_reload(tab)
+  }
+}
+
+fn expect_harmless_reload(tab: BrowserTab) {
+  (before, _, purse) = state(tab)
+  tab.reload()
+  expect setting(tab) == before and text_of(tab, ".purse") == purse
+  expect text_of(tab, ".next") == "Throw" and tab.count(css(".diary li")) == 0
+}
+
+test "a reload changes no setting and pays nothing, whatever came before" (steps: Steps) {
+  set_time_limit(120s)
+  tab = open_page()
+  for step in steps { take_step(tab, step) }
+  expect_harmless_reload(tab)
+}
+
+test "that goes for each way to set a throw, whatever the address holds" {
+  set_time_limit(120s)
+  winner = Link.parse("encore.267.90.150.0") else panic("that's a sound link")
+  tab = open_page()
+  first: Step = each(:nudge, :open(winner), :open_broken_link, :copy_link)
+  changes: List<Step> = [
+    :choose(:shy_sun), :nudge, :fling, :twist, :cancel_drag, :copy_link_in_drag,
+  ]
+  for change in changes {
+    for step in [first, change, :reload] { take_step(tab, step) }
+  }
+}
+
+test "that goes for moving on after a win, and for calling up a winning throw" {
+  tab = open_page("/?throw=encore.267.90.150.0")
+  throw_and_skip(tab)
+  tab.click("Next commission")
+  expect_harmless_reload(tab)
+  set_throw(tab)
+  choose(tab, "An encore at each end")
+  tab.click("Watch your winning throw")
+  expect_harmless_reload(tab)
+  expect setting(tab) == encore
 }
