@@ -13,13 +13,12 @@ It's written in Stet, whose pages are experimental. It has only been tried in Ch
 - **Should a saved award be judged again?** One that can be read is trusted, so a player can write their own. Judging it would stop that, but a later change to the physics could then take honest crowns away.
 - **Is four times the starting distance an escape?** A sideways throw from 38.0 to 42.4 km/s would fall back in the end, but is told that it escaped. Allowing those would need a view that shrinks without limit.
 - **Does a sun that starts on the horizon rise?** At exactly 06:00 it counts as up already, and at 18:00 as down. So `endless_day.300.90.110.90` never sees a sunrise, though its mirror image, `endless_day.300.270.-110.270`, wins. Treating them alike would change some verdicts.
-- **Should a throw that's being tuned outlast a reload?** It doesn't. The page goes back to the opening throw, or to the last link that was opened or copied.
 
 ## How to play
 
 Choose a commission. Twist the close-up of the planet to set its spin, and drag its cottage into place. Then drag the arrow in the view from space, and let go. The sliders and the Throw button do the same by keyboard. Pink marks where the sun runs backward.
 
-The cottage watches for three years, and then you get the verdict, which you can skip ahead to. Drag along the timeline, or click an event, to go back to it. Crowns and winning throws are kept in the browser, and the link button copies a throw for a friend.
+The cottage watches for three years, and then you get the verdict, which you can skip ahead to. Drag along the timeline, or click an event, to go back to it. Crowns and winning throws are kept in the browser, the throw that you're tuning outlasts a reload, and the link button copies a throw for a friend.
 
 ## The rules
 
@@ -30,6 +29,9 @@ The cottage watches for three years, and then you get the verdict, which you can
 - Pink marks where the sun goes against its drift over the whole year, and what the page says about it agrees with where it's drawn. From one turn a year upward, it's where the planet hurries. Below that it's where the planet is slow, and the forecast says so.
 - A sunrise is undone when the next sunset is on the same horizon. If the sun turned back but never rose twice running on one horizon, a missed double sunrise gets the date of the first undone sunrise and what came next, or is told that there was none. So does an encore with no double sunrise.
 - Only those reasons come with advice. It's to move the cottage if any of its 360 places would give a double sunrise with the same speed, heading and spin, and otherwise to change the spin or the orbit. A letter's hint is general, and doesn't depend on the throw.
+- A reload brings back the commission and the throw as they were last set, with the planet in hand. It never pays for a flight whose verdict wasn't reached. A drag that's canceled, or cut short by the reload, leaves no trace.
+- Each tab keeps its own throw, and tuning adds no steps to Back. A link gives that link's throw, and an unreadable one gives a notice and the opening throw. With no link, a tab gets the throw that it last tuned, or else the opening one.
+- A link leaves the address once the commission or the throw is changed. The tuning is then in the tab's session storage, as a link's code under the key `tuning`, and is ignored if it can't be read. If the browser won't store it, the address follows the throw instead, and may lag a moment behind a long drag.
 
 The brief left these open:
 
@@ -67,16 +69,16 @@ The terms are those in rules/terms.stet. That they mean what the letters say is 
 - The ledger pays a commission's fee exactly when the judge accepts the throw and it hasn't been paid before. A throw that's found to be lost leaves the ledger as it was.
 - An award keeps the throw that won it, and the ledger never drops or changes an award.
 - The crowns are the fees of the commissions that have been paid, each counted once.
-- The page asks the ledger to pay only once the three years have been seen or skipped, and only for the commission that's chosen and the throw that's set. Nothing else on the page can reach the ledger's payment or write to what's saved.
+- The page asks the ledger to pay only once the three years have been seen or skipped, and only for the commission that's chosen and the throw that's set. Nothing else on the page can reach the ledger's payment or write to the saved winnings. The only other write is the tuning's, which goes to the tab's own storage.
 - Changing the commission or the throw calls the planet back, and each throw is watched from its start. A throw that's found to be lost is lost from the moment that it's thrown, and is never watched.
 
 The proof about the page covers every handler, and relies on Stet's experimental model of pages. It doesn't say that the page ever does pay. That's tested, by playing all eight commissions. Nor does it say that the ledger which `game.settle` saves is the one that it read, so it's only tested that earlier awards outlast a save, in one tab and in two. That reading keeps every sound award is tested on drawn mixtures of sound and damaged ones. They aren't judged again.
 
-No proof says what the page shows. Its reports of a loss or a verdict, its figures and pictures, that those agree with the record about day and night and with the forecast about the pink, interrupted drags and links are only tested.
+That a reload brings back what was set is only tested, on drawn sequences of all that a player can do to the throw and the address. No proof says what the page shows. Its reports of a loss or a verdict, its figures and pictures, that those agree with the record about day and night and with the forecast about the pink, interrupted drags and links are only tested.
 
 ## The code
 
-In site/src, rules/ has the physics, the record, the judge, the search for a better cottage, the round that's being played and the ledger, with no page in them. terms.stet and faithful.stet there say what the judge and the record are proved against. words/ has what the page says, draw/ paints the canvases, and views/ has the markup. game.stet and hand.stet hold the state, and app.stet has the claims about when the page pays.
+In site/src, rules/ has the physics, the record, the judge, the search for a better cottage, the round that's being played and the ledger, with no page in them. terms.stet and faithful.stet there say what the judge and the record are proved against. words/ has what the page says, draw/ paints the canvases, and views/ has the markup. game.stet and hand.stet hold the state, tuning.stet opens a link and keeps the throw for a reload, and app.stet has the claims about when the page pays.
 
 The page uses Stet's look, icons, tabs, dialog, toasts and tooltips. It leaves out three parts that might have fitted:
 

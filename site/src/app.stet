@@ -7,6 +7,7 @@ import ./hand
 import ./rules/calendar { last_tick }
 import ./rules/commissions { all_fees }
 import ./rules/ledger { Ledger }
+import ./tuning
 import ./views/controls { Controls }
 import ./views/help { Help }
 import ./views/orbit_view { OrbitView }
@@ -25,9 +26,9 @@ claim before game.settle(commission, throw) {
     and playback.seen == last_tick
 }
 
-// There's no other way to be paid, or to change what's saved.
+// There's no other way to be paid, or to change the saved winnings.
 claim never uses Ledger.settle except [game.settle]
-claim never uses Storage.set except [game.settle]
+claim never uses Storage.set except [game.settle, tuning.keep]
 
 view Page() {
   <div class="workshop dark" on.keydown.escape={hand.cancel()}>

@@ -13,6 +13,13 @@ var grip: Grip? = none
 
 pub live is_holding = @grip is not none
 
+// The throw without any drag that could still be canceled.
+pub live settled_throw = if @grip is some(grip) and grip.has_moved {
+  grip.before
+} else {
+  game.throw
+}
+
 // Returns whether this press has taken hold.
 pub fn grab(event: PointerEvent) -> Bool {
   if event.button != 0 or (@grip is some(grip) and grip.pointer != event.id) { return false }

@@ -19,6 +19,7 @@ pub table Commission | title: Str              | fee: u16 {
 
 pub Commission is Json
 
+pub const first_commission = Commission.double_sunrise
 pub const all_fees = Commission.all.sum(commission => Int(commission.fee))
 pub const lingering_percent = 40
 

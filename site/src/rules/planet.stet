@@ -59,8 +59,8 @@ pub fn Planet.is_sun_backward(self, tick: Tick) -> Bool {
   @backward_stretch() is not none and outruns_spin == @spin_sets_drift()
 }
 
-// From one turn a year upward, the spin sets the sun's usual direction, and it can only run backward
-// where the planet hurries. Below that the orbit sets it, and it can only where the planet is slow.
+// From one turn a year upward, the spin sets the sun's usual direction, so any backward run comes
+// where the planet hurries. Below that the orbit sets it, so it comes where the planet is slow.
 pub fn Planet.spin_sets_drift(self) -> Bool { @spin_with_orbit() >= 1.0 }
 
 fn Planet.spin_with_orbit(self) -> F64 { @orbit.sense * F64(@throw.spin) / 100.0 }

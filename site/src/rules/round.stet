@@ -1,7 +1,7 @@
 // The commission that's chosen, the throw that's set, and how far that throw has got. They're one
 // value so that its claims hold whatever the page does with it.
 import ./calendar { last_tick }
-import ./commissions { Commission }
+import ./commissions { Commission, first_commission }
 import ./orbit { fate_of }
 import ./playback { Playback }
 import ./throw { Throw, first_throw }
@@ -28,7 +28,7 @@ pub type Round {
 pub fn Round.new() -> Round {
   claim result.phase is :aiming
 
-  Round { commission: :double_sunrise, throw: first_throw, phase: :aiming }
+  Round { commission: first_commission, throw: first_throw, phase: :aiming }
 }
 
 pub fn Round.aim(edit self, throw: Throw) {

@@ -1,21 +1,10 @@
-// Sending a throw to a friend, and opening one that was sent.
+// Sending a throw to a friend. tuning.stet opens one that was sent.
 import browser
 import icons { Icon }
 import router
 import widgets/toasts
 import ../game
 import ../rules/link { Link }
-
-task open_shared_throw {
-  code = router.query("throw") else return
-  link = Link.parse(code) else {
-    toasts.show("The throw in that link couldn't be read.", kind: :warning)
-    return
-  }
-
-  game.choose(link.commission)
-  game.aim(link.throw)
-}
 
 action copy_link() {
   skip if running
