@@ -74,7 +74,13 @@ The terms are those in rules/terms.stet. That they mean what the letters say is 
 
 The proof about the page covers every handler, and relies on Stet's experimental model of pages. It doesn't say that the page ever does pay. That's tested, by playing all eight commissions. Nor does it say that the ledger which `game.settle` saves is the one that it read, so it's only tested that earlier awards outlast a save, in one tab and in two. That reading keeps every sound award is tested on drawn mixtures of sound and damaged ones. They aren't judged again.
 
-That a reload brings back what was set is only tested, on drawn sequences of all that a player can do to the throw and the address. No proof says what the page shows. Its reports of a loss or a verdict, its figures and pictures, that those agree with the record about day and night and with the forecast about the pink, interrupted drags and links are only tested.
+### Links and reloads
+
+- A link's code reads back as the very commission and throw that it was written from. A tab keeps its tuning as the same code.
+
+That the page keeps the latest code, and opens it in hand after a reload, is only tested, on drawn sequences of what a player can do to the throw and the address. A reload of a page that Back woke from the browser's cache has only been tried by hand.
+
+No proof says what the page shows. Its reports of a loss or a verdict, its figures and pictures, that those agree with the record about day and night and with the forecast about the pink, interrupted drags and links are only tested.
 
 ## The code
 

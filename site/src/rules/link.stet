@@ -5,6 +5,9 @@ import ./throw { Degrees, Speed, Spin, Throw }
 pub data Link { commission: Commission, throw: Throw }
 
 pub fn Link.code(self) -> Text {
+  // Neither a link nor a reload can change a throw on the way.
+  claim Link.parse(result) == self
+
   "{@commission.name}.{@throw.speed}.{@throw.heading}.{@throw.spin}.{@throw.cottage}"
 }
 
