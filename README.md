@@ -8,12 +8,6 @@ Throw and spin a small planet, then stand on it to see whether you've made the s
 
 It's written in Stet, whose pages are experimental. It has only been tried in Chromium.
 
-## Questions for the owner
-
-- **Should a saved award be judged again?** One that can be read is trusted, so a player can write their own. Judging it would stop that, but a later change to the physics could then take honest crowns away.
-- **Is four times the starting distance an escape?** A sideways throw from 38.0 to 42.4 km/s would fall back in the end, but is told that it escaped. Allowing those would need a view that shrinks without limit.
-- **Does a sun that starts on the horizon rise?** At exactly 06:00 it counts as up already, and at 18:00 as down. So `endless_day.300.90.110.90` never sees a sunrise, though its mirror image, `endless_day.300.270.-110.270`, wins. Treating them alike would change some verdicts.
-
 ## How to play
 
 Choose a commission. Twist the close-up of the planet to set its spin, and drag its cottage into place. Then drag the arrow in the view from space, and let go. The sliders and the Throw button do the same by keyboard. Pink marks where the sun runs backward.
@@ -28,7 +22,8 @@ The cottage watches for three years, and then you get the verdict, which you can
 - The reason for a miss never says anything that the record contradicts.
 - Pink marks where the sun goes against its drift over the whole year, and what the page says about it agrees with where it's drawn. From one turn a year upward, it's where the planet hurries. Below that it's where the planet is slow, and the forecast says so.
 - A sunrise is undone when the next sunset is on the same horizon. If the sun turned back but never rose twice running on one horizon, a missed double sunrise gets the date of the first undone sunrise and what came next, or is told that there was none. So does an encore with no double sunrise.
-- Only those reasons come with advice. It's to move the cottage if any of its 360 places would give a double sunrise with the same speed, heading and spin, and otherwise to change the spin or the orbit. A letter's hint is general, and doesn't depend on the throw.
+- Only those reasons come with advice. It's to move the cottage if any of its 360 places would give a double sunrise with the same speed, heading and spin, and otherwise to change the spin or the orbit.
+- A letter's hint is general, and doesn't depend on the throw.
 - A reload brings back the commission and the throw as they were last set, with the planet in hand. It never pays for a flight whose verdict wasn't reached. A drag that's canceled, or cut short by the reload, leaves no trace.
 - Each tab keeps its own throw, and tuning adds no steps to Back. A link gives that link's throw, and an unreadable one gives a notice and the opening throw. With no link, a tab gets the throw that it last tuned, or else the opening one.
 - A link leaves the address once the commission or the throw is changed. The tuning is then in the tab's session storage, as a link's code under the key `tuning`, and is ignored if it can't be read. If the browser won't store it, the address follows the throw instead, and may lag a moment behind a long drag.
@@ -37,12 +32,14 @@ The brief left these open:
 
 - A year is one orbit, of 52 weeks, and spin is set in turns a year. The cottage is on the equator, and the planet has no tilt. East is counterclockwise from the cottage, whichever way it spins.
 - The sun rises or sets when its center crosses the horizon. It's noon while it's within 15° of overhead.
-- A planet has escaped once it's four times as far away as it started, even if it would have fallen back in the end. The star's radius is a tenth of that starting distance.
+- A sun that starts exactly on the horizon is up at 06:00 and down at 18:00. So `endless_day.300.90.110.90` never sees a sunrise, though its mirror image, `endless_day.300.270.-110.270`, wins.
+- A planet has escaped once it's four times as far away as it started, even if it would have fallen back in the end, as a sideways throw from 38.0 to 42.4 km/s would. The star's radius is a tenth of that starting distance.
 - A double sunrise or sunset has to fit in 26 weeks. One that's slower is told how long it took.
 - Noons count only in a day that runs from a sunrise to a sunset. If one that the watch cut short had more, a missed "Three noons" says so.
 - A throw is judged for the commission that's chosen. Changing either one before the verdict calls the planet back, unpaid.
-- A saved award that's damaged or repeated is left out, the rest are kept, and the player is told. The next win sets the old text aside, under the key `ledger.replaced`, or `ledger.unread` if it wasn't a list of awards at all. An award that can be read is taken on trust, even if it was written by hand.
-- If a win can't be saved, the player is told, and the next verdict tries again. But if another tab has saved meanwhile, this one saves nothing more until it's reloaded, which loses its unsaved wins.
+- A saved award that's damaged or repeated is left out, the rest are kept, and the player is told. The next win sets the old text aside, under the key `ledger.replaced`, or `ledger.unread` if it wasn't a list of awards at all.
+- An award that can be read is trusted, even if it was written by hand. It's never judged again.
+- If a win can't be saved, the player is told, and the next verdict tries again. But a tab whose save failed never overwrites another tab's win. If another has saved meanwhile, this one saves nothing more until it's reloaded, which loses its unsaved wins.
 - The pictures aren't to scale. The planet is far too large, a nearer sun rides a smaller arch, and time slows down near the star. None of that touches the record.
 
 ## What's proved, and what's tested
@@ -80,7 +77,9 @@ The proof about the page covers every handler, and relies on Stet's experimental
 
 That the page keeps the latest code, and opens it in hand after a reload, is only tested, on drawn sequences of what a player can do to the throw and the address. A reload of a page that Back woke from the browser's cache has only been tried by hand.
 
-No proof says what the page shows. Its reports of a loss or a verdict, its figures and pictures, that those agree with the record about day and night and with the forecast about the pink, interrupted drags and links are only tested.
+### What the page shows
+
+No proof says what the page shows. Its reports of a loss or a verdict, its figures and pictures, that those agree with the record about day and night and with the forecast about the pink, interrupted drags, and copying and opening a link are only tested.
 
 ## The code
 

@@ -26,6 +26,13 @@ test "a sun that's locked on the horizon never rises or sets" {
   expect events_of(Throw { speed: 300, heading: 90, spin: 100, cottage: each(90, 270) }).is_empty()
 }
 
+test "a sun that starts exactly on the horizon is up at 06:00, and down at 18:00" {
+  morning = events_of(Throw { speed: 300, heading: 90, spin: 110, cottage: 90 })
+  expect not morning.any(event => event.is_crossing())
+  evening = events_of(Throw { speed: 300, heading: 270, spin: -110, cottage: 270 })
+  expect in_weeks(evening[0]) == ("0.0", :sunrise(:west))
+}
+
 // On Mercury, the sun runs backward for about 8 of the 88 Earth days in a year, or 4.8 of 52 weeks.
 test "Mercury's sun turns back for as long as the real one does" {
   events = events_of(Throw { speed: 267, heading: 90, spin: 150, cottage: 0 })
