@@ -12,7 +12,7 @@ It's written in Stet, whose pages are experimental. It has only been tried in Ch
 
 Choose a commission. Twist the close-up of the planet to set its spin, and drag its cottage into place. Then drag the arrow in the view from space, and let go. The sliders and the Throw button do the same by keyboard. Pink marks where the sun runs backward.
 
-The cottage watches for three years, and then you get the verdict, which you can skip ahead to. Drag along the timeline, or click an event, to go back to it. Crowns and winning throws are kept in the browser, the throw that you're tuning outlasts a reload, and the link button copies a throw for a friend.
+The cottage watches for three years, and then you get the verdict, which you can skip ahead to. It marks the events that it rests on, and "Show me" plays them again. Drag along the timeline, or click an event, to go back to it. Crowns and winning throws are kept in the browser, the throw that you're tuning outlasts a reload, and the link button copies a throw for a friend.
 
 ## The rules
 
@@ -34,13 +34,39 @@ The brief left these open:
 - The sun rises or sets when its center crosses the horizon. It's noon while it's within 15° of overhead.
 - A sun that starts exactly on the horizon is up at 06:00 and down at 18:00. So `endless_day.300.90.110.90` never sees a sunrise, though its mirror image, `endless_day.300.270.-110.270`, wins.
 - A planet has escaped once it's four times as far away as it started, even if it would have fallen back in the end, as a sideways throw from 38.0 to 42.4 km/s would. The star's radius is a tenth of that starting distance.
-- A double sunrise or sunset has to fit in 26 weeks. One that's slower is told how long it took.
+- A double sunrise or sunset has to fit in 26 weeks. If they're all slower, the reason says how long the quickest took.
 - Noons count only in a day that runs from a sunrise to a sunset. If one that the watch cut short had more, a missed "Three noons" says so.
 - A throw is judged for the commission that's chosen. Changing either one before the verdict calls the planet back, unpaid.
 - A saved award that's damaged or repeated is left out, the rest are kept, and the player is told. The next win sets the old text aside, under the key `ledger.replaced`, or `ledger.unread` if it wasn't a list of awards at all.
 - An award that can be read is trusted, even if it was written by hand. It's never judged again.
 - If a win can't be saved, the player is told, and the next verdict tries again. But a tab whose save failed never overwrites another tab's win. If another has saved meanwhile, this one saves nothing more until it's reloaded, which loses its unsaved wins.
 - The pictures aren't to scale. The planet is far too large, a nearer sun rides a smaller arch, and time slows down near the star. None of that touches the record.
+
+## The evidence
+
+A verdict marks some of the record's events, on the strips and in the list. Judged by themselves, the marks get the same verdict as the whole record, and a reason's dates and figures are those of its marks.
+
+| The verdict | Its marks |
+|-|-|
+| A double sunrise, or one that's too slow | Its three crossings |
+| An encore, or one whose sunsets are too slow | Its six crossings |
+| An encore that lacks its double sunset | The first double sunrise that fits in 26 weeks |
+| A sunrise that sank back | It and that sunset |
+| "Never undid a sunrise" | Every turn |
+| A lingering noon, or the best noon | That noon's beginning and end, and its day's sunrise and sunset |
+| Three noons, or the best day | The day's sunrise and sunset, and every noon's beginning and end between them |
+| A day without end | The last sunrise |
+| Two dawns, dawn in the west, a shy sun, or yearly counts | Every sunrise |
+| Any other reason with a date | That event |
+| Any other reason | None |
+
+- A win's evidence is the earliest that meets the terms. A miss's is the quickest or the best, and the earliest of those whose figures tie as they're shown.
+- Nothing is marked before the verdict. Then the list scrolls to the first mark, and the verdict, its buttons and its marks stay, wherever time is moved, until the planet is called back or thrown again.
+- A verdict with marks has "Show me". It plays from a week before the first to exactly a week after the last, kept within the three years, and pauses there. It brings the cottage's view into sight, and the list keeps the current event in view. Fast forward applies, and pressing it again starts over.
+- Pausing, or moving time by hand, ends the showing, and Play then runs on as usual. Looking again never pays.
+- A double sunrise or sunset whose three crossings are marked, however slow, gets a spyglass if the sun turns back in it by less than two hours on the sundial. That's measured before the sundial rounds to minutes.
+- The spyglass is there from a week before the double to a week after it, on that horizon's side of the cottage's view, clear of the cottage and the captions. If two doubles are that near, it's on the nearer.
+- It enlarges the sun's movement more than its size, so that the two turns are both in sight and at least two sun-widths apart. The sun's center is above its horizon exactly when the record has the sun up. It has one scale for sky and sea, so a sun that barely rose is seen to barely rise.
 
 ## What's proved, and what's tested
 
