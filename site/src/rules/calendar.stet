@@ -31,8 +31,10 @@ pub fn date(tick: Tick) -> Text {
 }
 
 // This rounds up, so that a time that's just over a limit never reads as being within it.
+pub fn tenths_of_weeks(ticks: Int) -> Int { ticks.ceil_div(ticks_per_week / 10) }
+
 pub fn weeks(ticks: Int) -> Text {
-  tenths = ticks.ceil_div(ticks_per_week / 10)
+  tenths = tenths_of_weeks(ticks)
   "{tenths / 10}.{tenths % 10} weeks"
 }
 

@@ -1,4 +1,4 @@
-import ../rules/diary { noon, rise, set, short_days }
+import ../rules/diary { encore, noon, rise, set, short_days }
 import ../rules/observe { outcome_of }
 import ../rules/throw { first_throw }
 
@@ -20,6 +20,14 @@ test "a remark gives the figure that fell short" {
   expect remark(:double_sunrise, day) == "The sun never turned back."
   expect remark(:double_sunrise, [rise(1.0), set(9.0, :east), rise(31.0)])
     == "The sun rose twice, but 30.0 weeks apart. The limit is 26.0 weeks."
+}
+
+test "a slow double is given as the quickest, and not the first" {
+  dawns: List<Event> = [rise(1.0), set(9.0, :east), rise(41.0), set(50.0, :east), rise(71.0)]
+  expect remark(each(:double_sunrise, :encore), dawns)
+    == "The sun rose twice, but 30.0 weeks apart. The limit is 26.0 weeks."
+  expect remark(:encore, encore(1.0, 40.0) + encore(60.0, 28.0) + encore(110.0, 33.0))
+    == "There was a double sunrise, but that day's two sunsets were 28.0 weeks apart. The limit is 26.0 weeks."
 }
 
 test "every miss has a remark" (throw: Throw, commission: Commission) {

@@ -1,9 +1,11 @@
 // Holds the reason for every miss against the record. What's true of a record is worked out here
 // from the meaning of the words, with none of the findings that the remarks use.
-import ../rules/calendar { date, last_tick, ticks_per_week, weeks, year_of }
+import ../rules/calendar { date, ticks_per_week, weeks, year_of }
 import ../rules/commissions { Commission }
+import ../rules/diary { Move, wandering }
+import ../rules/evidence { evidence }
 import ../rules/observe { outcome_of }
-import ../rules/record { Event, Record, Side, Zone }
+import ../rules/record { Event, Zone }
 import ../rules/throw { Throw, first_throw }
 import ./remarks { shortfall }
 
@@ -139,6 +141,11 @@ fn truths_about(events: [Event]) -> List<Text> {
   truths
 }
 
+// A reason without what it says of the rest of the record.
+fn figures_in(reason: Str) -> Text {
+  reason.cut_text(" and sank back").0.cut_text(" One that had more").0.replace("whole day", "day")
+}
+
 fn expect_true_reasons(events: [Event], throw: Throw) {
   truths = truths_about(events)
   for commission in Commission.all {
@@ -147,21 +154,17 @@ fn expect_true_reasons(events: [Event], throw: Throw) {
       .replace(" Try moving the cottage.", "")
       .replace(" Moving the cottage won't be enough. Change the spin or the orbit.", "")
     expect truths.has(reason)
+
+    // Its dates and figures are true of the marks alone. What came after them isn't marked.
+    marks = evidence(commission, events)
+    if reason.bytes.any(byte => byte.is_digit()) {
+      expect truths_about(marks).any(truth => figures_in(truth) == figures_in(reason))
+    }
   }
 }
 
-data Move { toward: Side, weeks_later: Int where 1 <= it <= 20 }
-
 test "no reason is untrue, however the sun moves" (start: Zone, moves: List<Move>) {
-  var record = Record(start)
-  for i, move in moves {
-    at = record.now + move.weeks_later * ticks_per_week
-    if at > last_tick { break }
-    if i > 0 and move.toward != moves[i - 1].toward { record.turn_sun(at - 1, move.toward) }
-    record.move_sun(at, move.toward)
-  }
-
-  expect_true_reasons(record.events, first_throw)
+  expect_true_reasons(wandering(start, moves), first_throw)
 }
 
 test "no reason is untrue, wherever a throw's cottage stands" (throw: Throw) {

@@ -1,0 +1,195 @@
+// The events that a verdict rests on, which the page marks. These never decide a verdict.
+import ./calendar { tenths_of_weeks }
+import ./commissions { Commission, lingering_percent }
+import ./findings { Span, crossings, is_double_sunrise, is_double_sunset, spans }
+import ./record { Event }
+
+pub type Reason =
+  | no_sunrise
+  | slow_sunrises
+  | never_turned
+  | sank_back
+  | never_undid
+  | slow_sunsets
+  | no_double_sunset
+  | yearly_counts
+  | eastern_dawn
+  | stood_overhead
+  | short_noon
+  | no_noon
+  | sun_set
+  | late_sunrise
+  | few_noons
+  | no_day
+
+// Why a commission wasn't met, and the events that the reason speaks of.
+pub data Miss { reason: Reason, marks: List<Event> = [] }
+
+pub fn evidence(commission: Commission, events: [Event]) -> List<Event> {
+  if commission.is_met(events) {
+    win_of(commission, events)
+  } else {
+    miss_of(commission, events).marks
+  }
+}
+
+// The earliest events that meet the terms.
+fn win_of(commission: Commission, events: [Event]) -> List<Event> {
+  match commission {
+    :double_sunrise => first_double_sunrise(crossings(events)) else panic("the terms were met")
+    :encore => first_encore(crossings(events)) else panic("the terms were met")
+    :lingering_noon => first_lingering_noon(events) else panic("the terms were met")
+    :three_noons => first_day_of_three_noons(events) else panic("the terms were met")
+    :endless_day => [last_crossing(events)]
+    :two_dawns | :western_dawn | :shy_sun => sunrises(events)
+  }
+}
+
+// This is only for a commission that the events don't meet.
+pub fn miss_of(commission: Commission, events: [Event]) -> Miss {
+  if not events.any(event => event.is_sunrise()) { return Miss { reason: :no_sunrise } }
+
+  match commission {
+    :double_sunrise => missed_double_sunrise(events)
+    :two_dawns => Miss { reason: :yearly_counts, marks: sunrises(events) }
+    :lingering_noon => best_noon(events)
+    :western_dawn => lapse(events, findings.first_eastern_dawn(events), :eastern_dawn)
+    :shy_sun => lapse(events, findings.first_noon(events), :stood_overhead)
+    :endless_day => {
+      last = last_crossing(events)
+      Miss { reason: if last.is_sunset() { :sun_set } else { :late_sunrise }, marks: [last] }
+    }
+    :three_noons => best_day(events)
+    :encore => missed_encore(events)
+  }
+}
+
+fn sunrises(events: [Event]) -> List<Event> { events.filter(event => event.is_sunrise()) }
+
+fn last_crossing(events: [Event]) -> Event {
+  crossings(events).last() else panic("there was a sunrise")
+}
+
+fn lapse(events: [Event], first: Event?, reason: Reason) -> Miss {
+  event = first else return Miss { reason: :yearly_counts, marks: sunrises(events) }
+  Miss { reason, marks: [event] }
+}
+
+fn first_double_sunrise(seen: [Event]) -> List<Event>? {
+  for at in 0..seen.size {
+    if is_double_sunrise(seen, at) { return seen[at..at + 3] }
+  }
+
+  none
+}
+
+fn first_encore(seen: [Event]) -> List<Event>? {
+  for dusk in 3..seen.size {
+    if is_double_sunrise(seen, dusk - 3) and is_double_sunset(seen, dusk) {
+      return seen[dusk - 3..dusk + 3]
+    }
+  }
+
+  none
+}
+
+// Of the doubles that begin at these places, the earliest of those that read as the quickest.
+fn quickest(seen: [Event], begins_double: fn(Size) -> Bool) -> Size? {
+  var doubles = List<Size>()
+  for at in 0..seen.size - 2 {
+    if begins_double(at) { doubles.push(at) }
+  }
+
+  doubles.min_by(at => tenths_of_weeks(seen[at + 2].at - seen[at].at))
+}
+
+fn missed_double_sunrise(events: [Event]) -> Miss {
+  seen = crossings(events)
+  if quickest(seen, at => findings.rises_twice(seen[at], seen[at + 1], seen[at + 2]))
+      is some(dawn) {
+    return Miss { reason: :slow_sunrises, marks: seen[dawn..dawn + 3] }
+  }
+
+  turns = events.filter(event => event.sight is :turn(_))
+  if turns.is_empty() { return Miss { reason: :never_turned } }
+  for i in 1..seen.size {
+    if findings.is_undone_sunrise(seen[i - 1], seen[i]) {
+      return Miss { reason: :sank_back, marks: [seen[i - 1], seen[i]] }
+    }
+  }
+
+  Miss { reason: :never_undid, marks: turns }
+}
+
+fn missed_encore(events: [Event]) -> Miss {
+  seen = crossings(events)
+  first = first_double_sunrise(seen) else return missed_double_sunrise(events)
+  slow = quickest(
+    seen,
+    at => at >= 3
+      and is_double_sunrise(seen, at - 3)
+      and findings.sets_twice(seen[at], seen[at + 1], seen[at + 2]),
+  )
+  dusk = slow else return Miss { reason: :no_double_sunset, marks: first }
+  Miss { reason: :slow_sunsets, marks: seen[dusk - 3..dusk + 3] }
+}
+
+// A whole noon, and the whole day that it's in.
+data Noon { span: Span, day: Span }
+
+fn noons_in_days(events: [Event]) -> List<Noon> {
+  var found = List<Noon>()
+  noons = spans(events, :noon)
+  for day in spans(events, :day) {
+    for span in noons {
+      if day.holds(span) { found.push(Noon { span, day }) }
+    }
+  }
+
+  found
+}
+
+fn Noon.marks(self, events: [Event]) -> List<Event> {
+  [events[@day.first], events[@span.first], events[@span.last], events[@day.last]]
+}
+
+fn first_lingering_noon(events: [Event]) -> List<Event>? {
+  noon = try noons_in_days(events).first_where(
+    noon => 100 * noon.span.length(events) >= lingering_percent * noon.day.length(events)
+  )
+  noon.marks(events)
+}
+
+fn best_noon(events: [Event]) -> Miss {
+  best = noons_in_days(events).max_by(noon => noon_percent(noon.marks(events)))
+    else return Miss { reason: :no_noon }
+  Miss { reason: :short_noon, marks: best.marks(events) }
+}
+
+// How much of its day a marked noon fills. This rounds down, so a miss never reads as enough.
+pub fn noon_percent(marks: [Event]) -> Int {
+  [dawn, begins, ends, dusk] = marks else panic("a noon has four marks")
+  100 * (ends.at - begins.at) / (dusk.at - dawn.at)
+}
+
+fn day_marks(events: [Event], day: Span, noons: [Span]) -> List<Event> {
+  var marks: List<Event> = [events[day.first]]
+  for noon in noons {
+    if day.holds(noon) { marks += [events[noon.first], events[noon.last]] }
+  }
+
+  marks + [events[day.last]]
+}
+
+fn first_day_of_three_noons(events: [Event]) -> List<Event>? {
+  noons = spans(events, :noon)
+  day = try spans(events, :day).first_where(day => noons.count(noon => day.holds(noon)) >= 3)
+  day_marks(events, day, noons)
+}
+
+fn best_day(events: [Event]) -> Miss {
+  noons = spans(events, :noon)
+  best = spans(events, :day).max_by(day => noons.count(noon => day.holds(noon)))
+    else return Miss { reason: :no_day }
+  Miss { reason: :few_noons, marks: day_marks(events, best, noons) }
+}
