@@ -11,6 +11,7 @@
   --sunlight: #ffd37a;
   --backward: #ff7ab2;
   --handle: #7fe3d4;
+  --evidence: #c8f56a;
 }
 
 /* The page is always dark on a screen. The light colors are for the letter, and for printing. */

@@ -3,6 +3,7 @@ import storage
 import widgets/toasts
 import ./rules/calendar { Tick, last_tick }
 import ./rules/commissions { Commission }
+import ./rules/evidence { evidence }
 import ./rules/ledger { Ledger, is_damaged }
 import ./rules/observe { outcome_of }
 import ./rules/path { path_of }
@@ -44,6 +45,10 @@ pub live now: Tick = @playback?.now else 0
 pub live seen: Tick = @playback?.seen else 0
 pub live is_playing = @playback?.is_playing else false
 pub live events_seen = @events.filter(event => event.at <= @seen)
+
+// What's been seen is never unseen, so the verdict stays wherever time is moved.
+pub live has_verdict = @seen == last_tick
+pub live marks: List<Event> = if @has_verdict { evidence(@commission, @events) } else { [] }
 
 pub live pose = match (@phase, @planet) {
   (:watching(playback), some(planet)) => Pose.in_orbit(planet, playback.now)

@@ -41,3 +41,18 @@ pub fn throw_and_skip(tab: BrowserTab) {
   tab.click("Throw")
   tab.click("Skip to the verdict")
 }
+
+pub fn open_verdict(code: Str, width: Int = 1280, height: Int = 800) -> BrowserTab {
+  tab = open_page("/?throw={code}")
+  tab.resize(width, height)
+  throw_and_skip(tab)
+  tab
+}
+
+pub fn marks(tab: BrowserTab) -> List<Text> { tab.texts(css(".diary .evidence small")) }
+
+// Whether this row is wholly inside the list, and clear of its faded edge.
+pub fn is_in_list(tab: BrowserTab, row: Str) -> Bool {
+  (list, box) = (tab.bounding_box(css(".diary")), tab.bounding_boxes(css(row))[0])
+  box.y >= list.y + 7.0 and box.y + box.height <= list.y + list.height + 1.0
+}

@@ -1,15 +1,17 @@
 // The timeline's picture: a strip for each year, in the colors of its sky, with the sun's height.
+import math { pi }
 import ../rules/calendar { Tick, nearest_tick, ticks_per_year, year_of, years_watched }
 import ../rules/record { Event }
 import ../rules/track { Sample, between, each_backward_run }
 import ../rules/vector { Vector }
-import ./color { backward, handle, hex, mist, sunlight, white }
+import ./color { backward, evidence, handle, hex, mist, sunlight, white }
 import ./daylight { Light }
 import ./surface { Surface }
 
 const left_margin = 48.0
 const right_margin = 6.0
 const gap = 4.0
+const outline = hex(0x151932)
 
 // The time that a point of the picture stands for. A point outside it gives the nearest.
 pub fn tick_at(point: Vector, size: Vector) -> Tick {
@@ -21,12 +23,13 @@ pub fn tick_at(point: Vector, size: Vector) -> Tick {
   nearest_tick(row + along.clamp(1e-5, 1.0))
 }
 
-pub fn draw_chart(surface: Surface, track: [Sample], events: [Event], now: Tick?) {
+pub fn draw_chart(surface: Surface, track: [Sample], events: [Event], marks: [Event], now: Tick?) {
   for year in 1..=years_watched {
     strip = Strip { surface, year }
     strip.draw(between(track, (year - 1) * ticks_per_year, year * ticks_per_year))
   }
 
+  for mark in marks { Strip { surface, year: year_of(mark.at) }.pin(mark.at) }
   for event in events { Strip { surface, year: year_of(event.at) }.mark(event) }
   if now is some(tick) { Strip { surface, year: year_of(tick) }.draw_cursor(tick) }
 }
@@ -60,6 +63,17 @@ fn Strip.draw(self, samples: [Sample]) {
   each_backward_run(samples, run => @surface.line(@curve(run), backward, width: 3.0))
 }
 
+// Evidence gets a pin, whose head is the diamond that it has in the list.
+fn Strip.pin(self, tick: Tick) {
+  head = Vector(@x(tick), @top() + 4.0)
+  stem = [head, Vector(head.x, @top() + @height() - 2.0)]
+  corners = List.filled_by(5, i => head + Vector.polar(5.0, F64(i) * pi / 2.0))
+  @surface.line(stem, outline, width: 3.5)
+  @surface.line(corners, outline, width: 2.0)
+  @surface.line(stem, evidence, width: 1.5)
+  @surface.polygon(corners, evidence)
+}
+
 // A sunrise is a triangle that points up, and a sunset is one that points down.
 fn Strip.mark(self, event: Event) {
   if not event.is_crossing() { return }
@@ -72,7 +86,7 @@ fn Strip.mark(self, event: Event) {
     Vector(-5.0, -tip / 2.0),
     Vector(0.0, tip),
   ].map(corner => at + corner)
-  @surface.line(corners, hex(0x151932), width: 2.0)
+  @surface.line(corners, outline, width: 2.0)
   @surface.polygon(corners, color)
 }
 

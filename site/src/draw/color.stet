@@ -5,6 +5,7 @@ pub Color is vector
 pub const sunlight = hex(0xffd37a)
 pub const backward = hex(0xff5fa2)
 pub const handle = hex(0x7fe3d4)
+pub const evidence = hex(0xc8f56a)
 
 pub const white = hex(0xffffff)
 pub const mist = hex(0xaab4dc)

@@ -17,7 +17,14 @@ pub fn short_days(dawns: [F64], side: Side = :east) -> List<Event> {
 // A day with a quick double sunrise, and then two sunsets that are `gap` weeks apart.
 pub fn encore(dawn: F64, gap: F64) -> List<Event> {
   dusk = dawn + 5.0
-  [rise(dawn), set(dawn + 1.0, :east), rise(dawn + 2.0), set(dusk), rise(dusk + 1.0, :west), set(dusk + gap)]
+  [
+    rise(dawn),
+    set(dawn + 1.0, :east),
+    rise(dawn + 2.0),
+    set(dusk),
+    rise(dusk + 1.0, :west),
+    set(dusk + gap),
+  ]
 }
 
 pub data Move { toward: Side, weeks_later: Int where 1 <= it <= 20 }

@@ -39,7 +39,9 @@ test "watching to the end pays too, and the winning throw outlasts a reload" {
 
   tab.click("Play")
   expect text_of(tab, "#date") == "Year 1, week 1"
-  tab.click("Skip to the verdict")
+  expect detail(tab).ends_with("You earn 10 crowns.")
+  wait(8s)
+  expect text_of(tab, "#date") == "Year 3, week 52" and purse(tab) == "10 of 200 crowns"
   expect detail(tab).ends_with("You earn 10 crowns.")
 
   tab.reload()

@@ -9,7 +9,6 @@ type Tone = plain | good | bad
 
 data Message { tone: Tone = :plain, headline: Text, detail: Text }
 
-live is_over = game.now == last_tick
 live is_met = game.commission.is_met(game.events)
 
 live message = match game.outcome {
@@ -27,7 +26,7 @@ live message = match game.outcome {
     headline: "Ready to throw",
     detail: narration.forecast(planet),
   }
-  :seen(_, _) => if @is_over { verdict() } else { commentary() }
+  :seen(_, _) => if game.has_verdict { verdict() } else { commentary() }
 }
 
 fn commentary() -> Message {
@@ -72,7 +71,7 @@ table Step  | label: Str {
 
 live next_step: Step = match game.phase {
   :aiming => :throw
-  :watching(_) if not @is_over => :skip
+  :watching(_) if not game.has_verdict => :skip
   :watching(_) if @is_met and game.ledger.next_open(game.commission) is not none => :move_on
   else => :aim_again
 }

@@ -1,5 +1,5 @@
 import test_tabs { css }
-import ../playing { detail, headline, open_page, text_of, throw_and_skip }
+import ../playing { detail, headline, marks, open_page, open_verdict, text_of, throw_and_skip }
 
 with test_tabs
 
@@ -105,4 +105,22 @@ test "the spin's slider stays put when the pink changes sides, and the forecast 
     tab.type("Spin", "99")
     expect detail(tab).starts_with(slow_pink) and tab.bounding_box(css("#knob-spin")) == slider
   }
+}
+
+test "a reason gives the figures of its marks" {
+  (code, reason, count) = each(
+    (
+      "double_sunrise.250.121.127.254",
+      "The sun rose twice, but 36.5 weeks apart. The limit is 26.0 weeks.",
+      3,
+    ),
+    ("three_noons.300.62.215.97", "The best day had 2 noons.", 6),
+    (
+      "lingering_noon.300.62.215.97",
+      "The best noon filled 28% of its day. The order was for 40%.",
+      4,
+    ),
+  )
+  tab = open_verdict(code)
+  expect detail(tab) == reason and marks(tab).size == count
 }

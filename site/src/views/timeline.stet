@@ -1,6 +1,7 @@
 // What the cottage has seen so far, as a picture and as a list, with the buttons that move time.
 import browser
 import icons { Icon }
+import page
 import ../draw/chart { draw_chart, tick_at }
 import ../draw/frames { animate }
 import ../draw/surface { Surface }
@@ -9,7 +10,7 @@ import ../rules/calendar { date, last_tick, ticks_per_week }
 import ../rules/record { Sight }
 import ../rules/track { between }
 import ../rules/vector { Vector }
-import ../words/narration { describe }
+import ../words/narration { about_marks, describe }
 
 pub view Timeline() {
   <section class="timeline panel" aria-label="Timeline">
@@ -44,7 +45,13 @@ view Transport() {
 }
 
 fn draw(surface: Surface) {
-  draw_chart(surface, between(game.track, 0, game.seen), game.events_seen, game.playback?.now)
+  draw_chart(
+    surface,
+    between(game.track, 0, game.seen),
+    game.events_seen,
+    game.marks,
+    game.playback?.now,
+  )
 }
 
 fn scrub(event: PointerEvent) {
@@ -76,6 +83,7 @@ view Chart() {
     aria-valuemax={last_tick / ticks_per_week}
     aria-valuenow={game.now / ticks_per_week}
     aria-valuetext={date(game.now)}
+    aria-description={about_marks(game.marks)}
     on.keydown.left.prevent={step(-1)}
     on.keydown.right.prevent={step(1)}
     on.pointerdown={
@@ -111,8 +119,25 @@ fn icon_for(sight: Sight) -> icons.Drawing {
   }
 }
 
+// The list's top edge fades out over this many pixels.
+const fade = 16.0
+
+// This scrolls the list alone, so the page stays where the player left it.
+fn scroll_to_first_mark() {
+  list = document.query_selector(".diary") else return
+  mark = page.rect(".diary .evidence") else return
+  list.scroll_top += mark.y - list.get_bounding_client_rect().top - fade
+}
+
 view Diary() {
   live latest = game.events_seen.find_last_where(entry => entry.at <= game.now)
+
+  task find_evidence {
+    run while not game.marks.is_empty()
+
+    await next_draw()
+    scroll_to_first_mark()
+  }
 
   if game.events_seen.is_empty() {
     <p class="muted">
@@ -125,12 +150,20 @@ view Diary() {
     return
   }
 
-  <ol class="diary" aria-label="Events" follow={0}>
+  <ol class="diary" aria-label="Events" follow={if game.marks.is_empty() { 0 } else { none }}>
     for i, entry in game.events_seen key i {
-      <li class.sunrise={entry.is_sunrise()} class.turn={entry.sight is :turn(_)}>
+      is_marked = game.marks.has(entry)
+      <li
+        class.sunrise={entry.is_sunrise()}
+        class.turn={entry.sight is :turn(_)}
+        class.evidence={is_marked}
+      >
         <button class="plain" aria-current={@latest == i} on.click={game.pause_at(entry.at)}>
           <Icon name={icon_for(entry.sight)}/>
           "{describe(entry.sight)} "
+          if is_marked {
+            <span class="pin"><span class="sr-only">"(evidence) "</span></span>
+          }
           <small>{date(entry.at)}</small>
         </button>
       </li>

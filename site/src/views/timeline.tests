@@ -1,5 +1,7 @@
 import test_tabs { BrowserTab, TestColor, css, wait }
-import ../playing { is_pink, open_page, set_throw, text_of }
+import ../playing {
+  detail, headline, is_in_list, is_pink, marks, open_page, open_verdict, set_throw, text_of,
+}
 
 with test_tabs
 
@@ -119,4 +121,77 @@ test "fast forward is four times as fast, and pause holds" {
 
 fn week_now(tab: BrowserTab) -> Int {
   tab.attribute("Time", "aria-valuenow")?.to_int() else panic("the timeline has no value")
+}
+
+const mercury = "encore.267.90.150.0"
+
+fn has_pin(tab: BrowserTab, year: Int, week: F64) -> Bool {
+  color_of(tab, year, week, above: 14.0) == TestColor { r: 200, g: 245, b: 106, a: 255 }
+}
+
+// By symmetry, Mercury's sun sinks back just as each year is half gone.
+test "the evidence is marked in the list, on the strips and for a screen reader" {
+  tab = open_verdict(mercury)
+  wait(500ms)
+  expect tab.texts(css(".diary .evidence")) == [
+    "Sunrise in the east (evidence) Year 1, week 22",
+    "Sunset in the east (evidence) Year 1, week 27",
+    "Sunrise in the east (evidence) Year 1, week 31",
+    "Sunset in the west (evidence) Year 2, week 22",
+    "Sunrise in the west (evidence) Year 2, week 27",
+    "Sunset in the west (evidence) Year 2, week 31",
+  ]
+
+  expect tab.count(css(".pin")) == 6
+  expect [1, 2, 3].map(year => has_pin(tab, year, 26.0)) == [true, true, false]
+  expect tab.attribute("Time", "aria-description") == "Marked as evidence: {marks(tab).join("; ")}."
+}
+
+test "a noon gets a pin too, though it has no triangle" {
+  tab = open_page("/?throw=lingering_noon.300.90.200.0")
+  tab.click("Throw")
+  tab.click("Skip to the verdict")
+  wait(500ms)
+  expect [13.0, 23.83, 28.17, 39.0].all(week => has_pin(tab, 1, week) and not has_pin(tab, 2, week))
+}
+
+test "the verdict and its marks stay wherever time is moved, but a new throw has none until its own" {
+  tab = open_verdict(mercury)
+  for turn in ["east Year 1, week 24", "west Year 1, week 29"] {
+    tab.click("The sun stops and turns {turn}")
+    expect headline(tab) == "Commission fulfilled" and detail(tab).ends_with("You earn 50 crowns.")
+    expect marks(tab).size == 6 and text_of(tab, ".next") == "Next commission"
+  }
+
+  tab.click("Watch your winning throw")
+  for (year, week) in [(1, 23.5), (3, 51.5)] {
+    go_to(tab, year, week)
+    expect marks(tab).is_empty() and not has_pin(tab, 1, 26.0)
+    expect tab.attribute("Time", "aria-description") is none
+    expect text_of(tab, ".report button") == "Aim again | Skip to the verdict"
+  }
+
+  tab.click("Play")
+  wait(1s)
+  expect marks(tab).size == 6 and is_in_list(tab, ".evidence")
+}
+
+test "at the verdict the list scrolls to the first mark, and the page stays put" {
+  tab = open_page(
+    "/?throw={each(mercury, "three_noons.300.62.215.97", "endless_day.300.62.215.97")}"
+  )
+  (width, height) = each((1280, 800), (360, 740))
+  tab.resize(width, height)
+  tab.click("Throw")
+  title = tab.bounding_box(css("h1"))
+  tab.click("Skip to the verdict")
+  wait(1s)
+  expect is_in_list(tab, ".evidence") and tab.bounding_box(css("h1")) == title
+}
+
+test "with no marks, the list stays at its end" {
+  tab = open_verdict("double_sunrise.300.62.30.97")
+  wait(1s)
+  expect detail(tab) == "The sun never turned back." and marks(tab).is_empty()
+  expect is_in_list(tab, ".diary li:last-child")
 }

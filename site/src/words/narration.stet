@@ -1,7 +1,8 @@
 // What the page says about a throw, before it and while it plays out.
+import ../rules/calendar { date }
 import ../rules/orbit { Loss }
 import ../rules/planet { Planet, sundial }
-import ../rules/record { Sight }
+import ../rules/record { Event, Sight }
 
 pub fn describe(sight: Sight) -> Text {
   match sight {
@@ -11,6 +12,12 @@ pub fn describe(sight: Sight) -> Text {
     :noon_ends => "Noon ends"
     :turn(toward) => "The sun stops and turns {toward.name}"
   }
+}
+
+// The pins on the strips, for a screen reader.
+pub fn about_marks(marks: [Event]) -> Text? {
+  if marks.is_empty() { return none }
+  "Marked as evidence: {marks.map(mark => date(mark.at)).join("; ")}."
 }
 
 pub table loss_report(loss: Loss) -> Str {
