@@ -44,6 +44,7 @@ pub live playback: Playback? = if @phase is :watching(playback) { playback } els
 pub live now: Tick = @playback?.now else 0
 pub live seen: Tick = @playback?.seen else 0
 pub live is_playing = @playback?.is_playing else false
+pub live is_showing = @playback?.showing_until is not none
 pub live events_seen = @events.filter(event => event.at <= @seen)
 
 // What's been seen is never unseen, so the verdict stays wherever time is moved.
@@ -72,6 +73,11 @@ pub fn replay(earlier: Throw) {
 pub fn pause_at(tick: Tick) { change_playback((edit it) => it.pause_at(tick)) }
 pub fn toggle_playing() { change_playback((edit it) => it.toggle()) }
 pub fn toggle_fast() { @is_fast = not @is_fast }
+
+pub fn show_evidence() {
+  (some(first), some(last)) = (@marks.first()?.at, @marks.last()?.at) else return
+  change_playback((edit it) => it.show(first, last))
+}
 
 task pass_time {
   run while @phase is :losing(_) or @is_playing

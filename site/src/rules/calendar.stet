@@ -25,6 +25,10 @@ pub fn nearest_tick(years: F64) -> Tick {
   (years * F64(ticks_per_year)).round().to_int_clamped(0, last_tick)
 }
 
+// These are kept within the watch.
+pub fn week_before(tick: Tick) -> Tick { max(tick - ticks_per_week, 0) }
+pub fn week_after(tick: Tick) -> Tick { min(tick + ticks_per_week, last_tick) }
+
 pub fn date(tick: Tick) -> Text {
   week = max(tick - 1, 0) % ticks_per_year / ticks_per_week + 1
   "Year {year_of(tick)}, week {week}"

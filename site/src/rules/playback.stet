@@ -1,11 +1,23 @@
 // How far through its three years a planet has been watched. The record is complete from the moment
 // of the throw, so neither the frame rate nor any skipping about can change it.
-import ./calendar { Tick, in_years, last_tick, nearest_tick }
+import ./calendar {
+  Tick, in_years, last_tick, nearest_tick, ticks_per_week, week_after, week_before,
+}
 import ./planet { Planet }
 
-pub type Playback { pub readonly now: Tick, pub readonly seen: Tick, pub readonly is_playing: Bool }
+pub type Playback {
+  pub readonly now: Tick,
+  pub readonly seen: Tick,
+  pub readonly is_playing: Bool,
+  // Where a showing of the evidence pauses. It's kept until the player next moves time.
+  pub readonly showing_until: Tick? = none,
+}
   claim @now <= @seen
   claim if @is_playing { @now < last_tick }
+  // A showing is only of what's been seen. It never runs past its end, and it pauses only there.
+  claim if @showing_until is some(end) {
+    @seen == last_tick and @now <= end and @is_playing == (@now < end)
+  }
   // What's been seen ends at the furthest moment that has been played or skipped to.
   claim every method { @seen == max(old @seen, @now) }
 
@@ -15,29 +27,46 @@ pub fn Playback.is_complete(self) -> Bool { @seen == last_tick }
 
 pub fn Playback.advance(edit self, planet: Planet, seconds: F64) {
   claim if not old @is_playing { identical(self, old self) }
+  claim @showing_until == old @showing_until
 
   if @is_playing {
     @move_to(nearest_tick(in_years(@now) + seconds / seconds_a_year(planet, @now)))
   }
 }
 
-pub fn Playback.pause_at(edit self, tick: Tick) {
-  claim @now == tick and not @is_playing
+// Plays from a week before the first of these moments to a week after the last.
+pub fn Playback.show(edit self, first: Tick, last: Tick) {
+  require @is_complete() and first <= last
+  claim @now == max(first - ticks_per_week, 0) and @is_playing
+  claim @showing_until == min(last + ticks_per_week, last_tick)
 
+  @now = week_before(first)
+  @showing_until = week_after(last)
+  @is_playing = true
+}
+
+pub fn Playback.pause_at(edit self, tick: Tick) {
+  claim @now == tick and not @is_playing and @showing_until is none
+
+  @showing_until = none
   @is_playing = false
   @move_to(tick)
 }
 
 // Playing from the very end starts over.
 pub fn Playback.toggle(edit self) {
+  claim @showing_until is none
+
+  @showing_until = none
   if @now == last_tick { @now = 0 }
   @is_playing = not @is_playing
 }
 
 fn Playback.move_to(edit self, tick: Tick) {
-  @now = tick
-  @seen = max(@seen, tick)
-  if tick == last_tick { @is_playing = false }
+  end = @showing_until else last_tick
+  @now = min(tick, end)
+  @seen = max(@seen, @now)
+  if @now == end { @is_playing = false }
 }
 
 // Time slows down near the star, where the strange things would otherwise be over in a blink.

@@ -11,7 +11,8 @@
 .report strong { display: block; font: 500 1.25rem / 1.25 var(--font-heading); }
 .report span { display: block; color: var(--mist); font-size: 0.875rem; line-height: 1.3; }
 
-.next { min-width: 10rem; min-height: 2.6rem; font-weight: 600; }
+.report button { min-height: 2.6rem; }
+.next { min-width: 10rem; font-weight: 600; }
 
 .tone-good {
   border-color: var(--sunlight);
@@ -29,7 +30,9 @@
 
 @media (width < 46rem) {
   .report { flex-direction: column; align-items: stretch; min-height: 9.8rem; padding-block: 10px; }
-  .next { flex: 1; }
+  .report .row { --gap: 6px; flex-wrap: nowrap; }
+  .report button { padding-inline: 10px; }
+  .next { flex: 1; min-width: 0; padding-block: 0; line-height: 1.1; white-space: normal; }
 }
 
 @media (width < 25rem) {

@@ -88,12 +88,24 @@ fn take_step(step: Step) {
   }
 }
 
+fn show_evidence() {
+  game.show_evidence()
+  Window.scroll_into_view("sky")
+}
+
 pub view Report() {
   <section class="report panel tone-{@message.tone.name}" aria-label="Report">
     <p role="status"><strong>{@message.headline}</strong> <span>{@message.detail}</span></p>
     <div class="row">
       if @next_step is :skip | :move_on {
         <button class="ghost" on.click={take_step(:aim_again)}>{Step.aim_again.label}</button>
+      }
+
+      // This can appear under the second half of a double click on "Skip to the verdict".
+      if not game.marks.is_empty() {
+        <button on.click={if event.click_count != 2 { show_evidence() }}>
+          "Show me"
+        </button>
       }
 
       // One button takes every step, so that it keeps the focus. A double click takes only one.

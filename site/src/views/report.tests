@@ -58,7 +58,7 @@ test "an encore that set twice too slowly is told how slowly" {
 
 test "the cottage's slider stays put when it clears the longest reason" {
   tab = open_page("/?throw=double_sunrise.300.62.135.0")
-  for width in [320, 360, 400, 780, 1100] {
+  for width in [320, 360, 400, 736, 780, 1088, 1100] {
     tab.resize(width, 1600)
     tab.type("Cottage", "0")
     throw_and_skip(tab)

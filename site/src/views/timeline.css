@@ -38,5 +38,5 @@ canvas[aria-disabled="true"] { cursor: default; }
 .sunrise { color: var(--sunlight); }
 .turn { color: var(--backward); }
 
-.evidence button { box-shadow: inset 3px 0 var(--evidence); font-weight: 600; }
+.evidence button { box-shadow: inset 3px 0 var(--evidence); }
 .pin { position: relative; flex: none; width: 8px; height: 8px; rotate: 45deg; background: var(--evidence); }

@@ -122,11 +122,18 @@ fn icon_for(sight: Sight) -> icons.Drawing {
 // The list's top edge fades out over this many pixels.
 const fade = 16.0
 
-// This scrolls the list alone, so the page stays where the player left it.
+// These scroll the list alone, so the page stays where the player left it.
 fn scroll_to_first_mark() {
   list = document.query_selector(".diary") else return
   mark = page.rect(".diary .evidence") else return
   list.scroll_top += mark.y - list.get_bounding_client_rect().top - fade
+}
+
+fn reveal_latest() {
+  list = document.query_selector(".diary") else return
+  row = page.rect(".diary [aria-current=true]") else page.rect(".diary li") else return
+  shown = list.get_bounding_client_rect()
+  list.scroll_top += min(row.y - shown.top - fade, 0.0) + max(row.y + row.height - shown.bottom, 0.0)
 }
 
 view Diary() {
@@ -137,6 +144,14 @@ view Diary() {
 
     await next_draw()
     scroll_to_first_mark()
+  }
+
+  task follow_showing {
+    run while game.is_showing
+    restart on @latest
+
+    await next_draw()
+    reveal_latest()
   }
 
   if game.events_seen.is_empty() {
