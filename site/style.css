@@ -82,6 +82,19 @@ canvas { display: block; width: 100%; user-select: none; }
 
 #orbit { cursor: crosshair; touch-action: none; }
 
+/* It hangs in the sky, below the captions and to one side of the cottage. */
+#spyglass {
+  top: calc(14px + 1.2rem);
+  width: auto;
+  height: 47%;
+  aspect-ratio: 1;
+  border-radius: 50%;
+  box-shadow: 0 0 0 3px #c9a15a, 0 0 0 4px #151932;
+}
+
+#spyglass.east { left: 8px; }
+#spyglass.west { right: 8px; }
+
 .tip {
   margin: 0;
   color: var(--handle);

@@ -75,6 +75,12 @@ test "the explanation puts the pink on the fast part of the orbit, or on the slo
   )
 }
 
+test "the explanation mentions the marks and the spyglass" {
+  tab = open_page()
+  tab.click("How it works")
+  expect text_of(tab, "dialog").contains(each("marks the events that it rests on", "a spyglass"))
+}
+
 test "the page fits, and its sliders stay put while the report changes" {
   tab = open_page()
   for width in [360, 780, 1100] {

@@ -64,9 +64,10 @@ fn Sky.draw_stars(self) {
   }
 }
 
-pub fn Sky.sun_radius(self) -> F64 {
-  @surface.height * min(0.036 / @pose.position.length().pow(0.8), 0.16)
-}
+pub fn Sky.sun_radius(self) -> F64 { @surface.height * sun_size(@pose) }
+
+// The sun's radius, as a fraction of the picture's height.
+pub fn sun_size(pose: Pose) -> F64 { min(0.036 / pose.position.length().pow(0.8), 0.16) }
 
 fn Sky.draw_sun(self) {
   (at, radius) = (@sun_place(@pose), @sun_radius())

@@ -22,6 +22,9 @@ pub fn Planet.sun_angle(self, tick: Tick) -> F64 { @facing(tick) - @orbit.angle_
 // The same in whole degrees, which is what the record goes by.
 pub fn Planet.sun_degrees(self, tick: Tick) -> Int { whole_degrees(@sun_angle(tick)) }
 
+// How far short of a whole degree the sun can be, and still be rounded up to it.
+pub const rounding = 0.0005 * pi / 180.0
+
 pub fn whole_degrees(sun_angle: F64) -> Int {
   // Without rounding, a sun that stands still on the horizon would flicker with the last bit.
   thousandths = (sun_angle.to_degrees() * 1000.0).round().to_int_clamped()

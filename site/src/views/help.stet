@@ -34,6 +34,11 @@ pub view Help() {
           <li><b>"Drag the arrow"</b> " and let go to throw. Escape cancels a drag."</li>
           <li><b>"Watch"</b> " for three years, or skip to the verdict."</li>
         </ol>
+        <p>
+          "A verdict marks the events that it rests on with a diamond, on the strips and in the "
+          "list, and “Show me” plays them again. If the sun turns back by less than two hours in a "
+          "marked double sunrise or sunset, a spyglass on that horizon enlarges its movement."
+        </p>
         <p class="muted">
           "A year is one orbit, with a bead for each of its 52 weeks. The sundial reads 06:00 on "
           "the eastern horizon, 12:00 overhead and 18:00 on the western one. A planet that hits "

@@ -2,15 +2,25 @@ import browser
 import ../draw/frames { animate }
 import ../draw/island { draw_island }
 import ../draw/sky { Sky }
+import ../draw/spyglass { draw_spyglass }
 import ../draw/surface { Surface }
 import ../draw/trail { draw_forecast, draw_wake }
 import ../game
+import ../rules/doubles { Double, double_near, slight_doubles }
 import ../rules/planet { sundial }
 import ../rules/pose { seconds_to_lose }
 
 var scenery_seconds = 0.0
 
 live is_day = game.pose.is_day()
+
+live doubles: List<Double> = if game.planet is some(planet) {
+  slight_doubles(planet, game.events, game.marks)
+} else {
+  []
+}
+
+live spied = double_near(@doubles, game.now)
 
 fn draw(surface: Surface, seconds: F64) {
   if not Window.matches_media("(prefers-reduced-motion: reduce)") { @scenery_seconds += seconds }
@@ -23,6 +33,10 @@ fn draw(surface: Surface, seconds: F64) {
   }
 }
 
+fn draw_close_up(surface: Surface) {
+  if @spied is some(double) { draw_spyglass(surface, double, game.now) }
+}
+
 pub view SkyView() {
   <figure class="picture">
     <canvas
@@ -31,6 +45,15 @@ pub view SkyView() {
       aria-label={if @is_day { "The cottage by day" } else { "The cottage by night" }}
       on.mount={await animate(element, (surface, seconds) => draw(surface, seconds))}
     ></canvas>
+    if @spied?.horizon is some(side) {
+      <canvas
+        id="spyglass"
+        class={if side == :east { "east" } else { "west" }}
+        role="img"
+        aria-label="A spyglass on the {side.name}ern horizon, where the sun is {if @is_day { "up" } else { "down" }}"
+        on.mount={await animate(element, (surface, _) => draw_close_up(surface))}
+      ></canvas>
+    }
     <figcaption>
       <span>"From the cottage"</span>
       if game.phase is not :losing(_) {

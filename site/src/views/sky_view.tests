@@ -1,5 +1,7 @@
 import test_tabs { BrowserTab, css, wait }
-import ../playing { color_in, detail, is_pink, open_page, set_throw, text_of, throw_and_skip }
+import ../playing {
+  color_in, detail, is_pink, open_page, open_verdict, set_throw, text_of, throw_and_skip,
+}
 
 with test_tabs
 
@@ -90,5 +92,87 @@ test "a sun that's locked on the horizon doesn't flicker between day and night" 
   for _ in 0..8 {
     wait(250ms)
     expect tab.name_of(css("#sky")) == "The cottage by night"
+  }
+}
+
+const mercury = "encore.267.90.150.0"
+
+fn spyglass(tab: BrowserTab) -> Text {
+  if tab.count(css("#spyglass")) == 0 { "none" } else { tab.name_of(css("#spyglass")) }
+}
+
+// What's down the middle of the spyglass: * is the sun, and o is the sun seen through the sea.
+fn down_the_glass(tab: BrowserTab) -> Text {
+  wait(500ms)
+  colors =
+    [0.1, 0.2, 0.3, 0.4, 0.6, 0.7, 0.8, 0.9].map(down => color_in(tab, "#spyglass", 0.5, down))
+  colors
+    .map(color => if color.g > 225 {
+      "*"
+    } else if color.g > 75 and color.r < 140 {
+      "o"
+    } else {
+      "."
+    })
+    .join("")
+}
+
+test "the spyglass has the sun wholly above the sea at one turn, and wholly below at the other" {
+  tab = open_verdict(mercury)
+  for (turn, name, picture) in [
+    ("east Year 1, week 24", "eastern horizon, where the sun is up", "***....."),
+    ("west Year 1, week 29", "eastern horizon, where the sun is down", ".....ooo"),
+    ("east Year 2, week 24", "western horizon, where the sun is down", ".....ooo"),
+    ("west Year 2, week 29", "western horizon, where the sun is up", "***....."),
+  ] {
+    tab.click("The sun stops and turns {turn}")
+    expect spyglass(tab) == "A spyglass on the {name}" and down_the_glass(tab) == picture
+  }
+}
+
+test "there's a spyglass only within a week of a marked double, and never before the verdict" {
+  tab = open_verdict(mercury)
+  for entry in ["Noon begins Year 1, week 50", "The sun stops and turns east Year 3, week 24"] {
+    tab.click(entry)
+    expect spyglass(tab) == "none"
+  }
+
+  tab.click("Sunrise in the east (evidence) Year 1, week 22")
+  for is_there in [true, false] {
+    tab.press_in("Time", "left")
+    expect (spyglass(tab) != "none") == is_there
+  }
+
+  tab.click("Show me")
+  wait(1s)
+  expect spyglass(tab).contains("eastern")
+
+  tab.click("Watch your winning throw")
+  for _ in 0..24 { tab.press_in("Time", "right") }
+  expect text_of(tab, "#date").starts_with("Year 1, week 2") and spyglass(tab) == "none"
+}
+
+test "the spyglass is round, on its horizon's side, and clear of the cottage and the captions" {
+  set_time_limit(120s)
+  tab = open_verdict(mercury)
+  for (width, height) in [
+    (320, 600), (735, 600), (736, 600), (1088, 600), (1088, 1000), (1920, 1080),
+  ] {
+    tab.resize(width, height)
+    for year in [1, 2] {
+      tab.click("The sun stops and turns east Year {year}, week 24")
+      (sky, glass) = (tab.bounding_box(css("#sky")), tab.bounding_box(css("#spyglass")))
+      expect (glass.width - glass.height).abs() < 1.0
+      expect sky.x < glass.x and glass.x + glass.width < sky.x + sky.width
+      expect glass.y + glass.height < sky.y + sky.height - 30.0
+      expect not tab.bounding_boxes(css("figcaption")).any(caption => caption.overlaps(glass))
+
+      // The cottage's roof is 10.8 units to each side, and its chimney 12.5 above the horizon.
+      (radius, unit) = (glass.width / 2.0, min(sky.height, 0.8 * sky.width) / 100.0)
+      across = glass.x + radius - sky.x - sky.width / 2.0
+      above = sky.y + 0.64 * sky.height - 12.5 * unit - glass.y - radius
+      expect (across < 0.0) == (year == 1)
+      expect max(across.abs() - 10.8 * unit, 0.0).hypot(above) > radius + 4.0
+    }
   }
 }

@@ -133,7 +133,8 @@ fn reveal_latest() {
   list = document.query_selector(".diary") else return
   row = page.rect(".diary [aria-current=true]") else page.rect(".diary li") else return
   shown = list.get_bounding_client_rect()
-  list.scroll_top += min(row.y - shown.top - fade, 0.0) + max(row.y + row.height - shown.bottom, 0.0)
+  list.scroll_top += min(row.y - shown.top - fade, 0.0)
+    + max(row.y + row.height - shown.bottom, 0.0)
 }
 
 view Diary() {

@@ -1,0 +1,47 @@
+// A close-up of one horizon, through which a slight double sunrise or sunset can be seen.
+import ../rules/calendar { Tick }
+import ../rules/doubles { Double }
+import ../rules/pose { Pose }
+import ../rules/vector { Vector }
+import ./color { backward, hex, white }
+import ./daylight { Light }
+import ./sky { sun_size }
+import ./surface { Surface }
+
+// The sun stays this far from the rim at its turns. Lengths are fractions of the glass's width.
+const margin = 0.07
+
+// `horizon` is measured from the top, and the sun moves by `zoom` for each radian.
+data Lens { double: Double, horizon: F64, zoom: F64, sun_radius: F64 }
+
+fn Lens.new(double: Double) -> Lens {
+  // In the cottage's view, a radian near the horizon is less than 0.8 of the height. So there the
+  // turns are fewer sun-widths apart than this.
+  size = sun_size(Pose.in_orbit(double.planet, double.turns.0))
+  widths_apart = max(2.5, 0.8 * double.swing() / (2.0 * size))
+
+  sun_width = (1.0 - 2.0 * margin) / (widths_apart + 1.0)
+  zoom = widths_apart * sun_width / double.swing()
+  midway = (double.sun_height(double.turns.0) + double.sun_height(double.turns.1)) / 2.0
+  Lens { double, horizon: 0.5 + zoom * midway, zoom, sun_radius: sun_width / 2.0 }
+}
+
+fn Lens.sun_from_top(self, tick: Tick) -> F64 { @horizon - @zoom * @double.sun_height(tick) }
+
+pub fn draw_spyglass(surface: Surface, double: Double, now: Tick) {
+  (lens, size) = (Lens(double), surface.height)
+  light = Light.at(Pose.in_orbit(double.planet, now).sun_height())
+  (horizon, radius) = (lens.horizon * size, lens.sun_radius * size)
+  sun = Vector(surface.width / 2.0, lens.sun_from_top(now) * size)
+  face = light.sun.toward(hex(0xfffdf0), 0.8)
+  surface.wash(0.0, horizon + 1.0, [light.middle, light.horizon])
+  surface.glow(sun, 4.0 * radius, light.sun)
+  surface.disc(sun, radius, face)
+
+  // The sun shows dimly through the sea, so that its lower turn is in sight too.
+  deep = light.on(0x14507e)
+  surface.wash(horizon, size, [light.middle.toward(deep, 0.6), deep])
+  surface.disc(sun, radius, face.faded(0.2))
+  rim = if double.planet.is_sun_backward(now) { backward } else { white.faded(0.5) }
+  surface.ring(sun, radius, rim, width: 2.0)
+}
