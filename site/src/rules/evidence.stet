@@ -2,7 +2,8 @@
 import ./calendar { tenths_of_weeks }
 import ./commissions { Commission, lingering_percent }
 import ./findings { Span, crossings, is_double_sunrise, is_double_sunset, spans }
-import ./record { Event }
+import ./record { Event, Sight }
+import ./terms
 
 pub type Reason =
   | no_sunrise
@@ -26,6 +27,10 @@ pub type Reason =
 pub data Miss { reason: Reason, marks: List<Event> = [] }
 
 pub fn evidence(commission: Commission, events: [Event]) -> List<Event> {
+  // The marks are events of the record, and judged by themselves they get the same verdict.
+  claim every mark in result { events.has(mark) }
+  claim commission.is_met(result) == commission.is_met(events)
+
   if commission.is_met(events) {
     win_of(commission, events)
   } else {
@@ -35,6 +40,10 @@ pub fn evidence(commission: Commission, events: [Event]) -> List<Event> {
 
 // The earliest events that meet the terms.
 fn win_of(commission: Commission, events: [Event]) -> List<Event> {
+  proved require commission.is_met(events)
+  claim every mark in result { events.has(mark) }
+  claim commission.is_met(result)
+
   match commission {
     :double_sunrise => first_double_sunrise(crossings(events)) else panic("the terms were met")
     :encore => first_encore(crossings(events)) else panic("the terms were met")
@@ -47,6 +56,9 @@ fn win_of(commission: Commission, events: [Event]) -> List<Event> {
 
 // This is only for a commission that the events don't meet.
 pub fn miss_of(commission: Commission, events: [Event]) -> Miss {
+  claim every mark in result.marks { events.has(mark) }
+  claim if not commission.is_met(events) { not commission.is_met(result.marks) }
+
   if not events.any(event => event.is_sunrise()) { return Miss { reason: :no_sunrise } }
 
   match commission {
@@ -76,6 +88,8 @@ fn lapse(events: [Event], first: Event?, reason: Reason) -> Miss {
 }
 
 fn first_double_sunrise(seen: [Event]) -> List<Event>? {
+  claim if result is some(marks) { marks.size == 3 and terms.double_sunrise(marks) }
+
   for at in 0..seen.size {
     if is_double_sunrise(seen, at) { return seen[at..at + 3] }
   }
@@ -84,6 +98,8 @@ fn first_double_sunrise(seen: [Event]) -> List<Event>? {
 }
 
 fn first_encore(seen: [Event]) -> List<Event>? {
+  claim if result is some(marks) { terms.encore(marks) }
+
   for dusk in 3..seen.size {
     if is_double_sunrise(seen, dusk - 3) and is_double_sunset(seen, dusk) {
       return seen[dusk - 3..dusk + 3]
@@ -104,6 +120,10 @@ fn quickest(seen: [Event], begins_double: fn(Size) -> Bool) -> Size? {
 }
 
 fn missed_double_sunrise(events: [Event]) -> Miss {
+  claim every mark in result.marks { events.has(mark) }
+  claim if not terms.double_sunrise(events) { not terms.double_sunrise(result.marks) }
+  claim not terms.encore(result.marks)
+
   seen = crossings(events)
   if quickest(seen, at => findings.rises_twice(seen[at], seen[at + 1], seen[at + 2]))
       is some(dawn) {
@@ -122,6 +142,9 @@ fn missed_double_sunrise(events: [Event]) -> Miss {
 }
 
 fn missed_encore(events: [Event]) -> Miss {
+  claim every mark in result.marks { events.has(mark) }
+  claim if not terms.encore(events) { not terms.encore(result.marks) }
+
   seen = crossings(events)
   first = first_double_sunrise(seen) else return missed_double_sunrise(events)
   slow = quickest(
@@ -138,6 +161,12 @@ fn missed_encore(events: [Event]) -> Miss {
 data Noon { span: Span, day: Span }
 
 fn noons_in_days(events: [Event]) -> List<Noon> {
+  claim every noon in result {
+    terms.is_day(events, noon.day.first, noon.day.last)
+      and terms.is_noon(events, noon.span.first, noon.span.last)
+      and noon.day.holds(noon.span)
+  }
+
   var found = List<Noon>()
   noons = spans(events, :noon)
   for day in spans(events, :day) {
@@ -154,6 +183,8 @@ fn Noon.marks(self, events: [Event]) -> List<Event> {
 }
 
 fn first_lingering_noon(events: [Event]) -> List<Event>? {
+  claim if result is some(marks) { terms.lingering_noon(marks) }
+
   noon = try noons_in_days(events).first_where(
     noon => 100 * noon.span.length(events) >= lingering_percent * noon.day.length(events)
   )
@@ -161,6 +192,8 @@ fn first_lingering_noon(events: [Event]) -> List<Event>? {
 }
 
 fn best_noon(events: [Event]) -> Miss {
+  claim if not terms.lingering_noon(events) { not terms.lingering_noon(result.marks) }
+
   best = noons_in_days(events).max_by(noon => noon_percent(noon.marks(events)))
     else return Miss { reason: :no_noon }
   Miss { reason: :short_noon, marks: best.marks(events) }
@@ -173,23 +206,57 @@ pub fn noon_percent(marks: [Event]) -> Int {
 }
 
 fn day_marks(events: [Event], day: Span, noons: [Span]) -> List<Event> {
+  proved require terms.is_day(events, day.first, day.last)
+  proved require every noon in noons { terms.is_noon(events, noon.first, noon.last) }
+  claim every mark in result { events.has(mark) }
+  claim terms.three_noons(result) == (noons.count(noon => day.holds(noon)) >= 3)
+
   var marks: List<Event> = [events[day.first]]
-  for noon in noons {
+  for at, noon in noons {
+    invariant marks.size == 1 + 2 * noons[..at].count(earlier => day.holds(earlier))
+    invariant marks[0].is_sunrise() and every mark in marks { events.has(mark) }
+    invariant every i in 1..marks.size {
+      marks[i].sight == if i % 2 == 1 { Sight.noon_begins } else { Sight.noon_ends }
+    }
+
     if day.holds(noon) { marks += [events[noon.first], events[noon.last]] }
   }
 
-  marks + [events[day.last]]
+  marks.push(events[day.last])
+  proof eight_marks_are_three_noons(marks)
+  marks
+}
+
+proof fn eight_marks_are_three_noons(marks: [Event]) {
+  require marks.size >= 2 and marks.size % 2 == 0
+  require marks[0].is_sunrise() and marks[marks.size - 1].is_sunset()
+  require every i in 1..marks.size - 1 {
+    marks[i].sight == if i % 2 == 1 { Sight.noon_begins } else { Sight.noon_ends }
+  }
+
+  claim terms.three_noons(marks) == (marks.size >= 8)
+
+  if marks.size >= 8 {
+    prove terms.is_noon(marks, 1, 2) and terms.is_noon(marks, 3, 4) and terms.is_noon(marks, 5, 6)
+    prove terms.is_day(marks, 0, marks.size - 1) and terms.has_three_noons(marks, 0, marks.size - 1)
+  }
 }
 
 fn first_day_of_three_noons(events: [Event]) -> List<Event>? {
+  claim if result is some(marks) { terms.three_noons(marks) }
+
   noons = spans(events, :noon)
   day = try spans(events, :day).first_where(day => noons.count(noon => day.holds(noon)) >= 3)
   day_marks(events, day, noons)
 }
 
 fn best_day(events: [Event]) -> Miss {
+  claim if not terms.three_noons(events) { not terms.three_noons(result.marks) }
+
   noons = spans(events, :noon)
   best = spans(events, :day).max_by(day => noons.count(noon => day.holds(noon)))
     else return Miss { reason: :no_day }
+  prove findings.most_noons_in_a_day(events) is some(most)
+    and most >= noons.count(noon => best.holds(noon))
   Miss { reason: :few_noons, marks: day_marks(events, best, noons) }
 }

@@ -63,6 +63,8 @@ pub fn Playback.toggle(edit self) {
 }
 
 fn Playback.move_to(edit self, tick: Tick) {
+  proved require @is_playing or @showing_until is none
+
   end = @showing_until else last_tick
   @now = min(tick, end)
   @seen = max(@seen, @now)
