@@ -66,7 +66,7 @@ A verdict marks some of the record's events, on the strips and in the list. Judg
 - Pausing, or moving time by hand, ends the showing, and Play then runs on as usual. Looking again never pays.
 - A double sunrise or sunset whose three crossings are marked, however slow, gets a spyglass if the sun turns back in it by less than two hours on the sundial. That's measured before the sundial rounds to minutes.
 - The spyglass is there from a week before the double to a week after it, on that horizon's side of the cottage's view, clear of the cottage and the captions. If two doubles are that near, it's on the nearer.
-- It enlarges the sun's movement more than its size, so that the two turns are both in sight and at least two sun-widths apart. The sun's center is above its horizon exactly when the record has the sun up. It has one scale for sky and sea, so a sun that barely rose is seen to barely rise.
+- It enlarges the sun's movement more than its size, so that the two turns are both in sight and at least two sun-widths apart. The sun shows dimly through the sea, and has a pink rim while it runs backward. Its center is above the horizon exactly when the record has the sun up. Sky and sea have one scale, so a sun that barely rose is seen to barely rise.
 
 ## What's proved, and what's tested
 
@@ -87,6 +87,16 @@ Where the sun is computed to be is only tested, and so are its turns, and that t
 
 The terms are those in rules/terms.stet. That they mean what the letters say is for a reader to check, helped by hand-written cases, and a test fails if a letter's terms are reworded. Tests show that each commission can be met, and hold the reason for every kind of miss against the record. That the search never overlooks a place, and that the advice follows what it found, are tested against a trial of all 360.
 
+### The evidence
+
+- The marks that are found for a verdict are events of the record, and judged by themselves they win or miss just as the whole record does.
+- A showing starts a week before the first moment that it's given and ends a week after the last, kept within the three years. It never runs past that end, and it pauses by itself only there. Pausing or moving time by hand ends it.
+- Moving time never undoes what's been seen, and a watch is completed only once.
+
+That they're the very events that the rules name is only tested, against a separate model, on drawn throws and on suns that wander at random. For a miss, the proof alone would allow no marks at all. It's also only tested that a reason's figures are those of its marks, that "Show me" is given the first mark and the last, and that the verdict and the purse stay as they were while it plays.
+
+Nothing about the spyglass is proved. Drawn throws check its two turns, and hold its horizon against the record to the very tick. Its pixels, and its place at six sizes of window, are read back from Chromium. That it enlarges the movement more than the size is only reasoned, in draw/spyglass.stet.
+
 ### The winnings
 
 - The ledger pays a commission's fee exactly when the judge accepts the throw and it hasn't been paid before. A throw that's found to be lost leaves the ledger as it was.
@@ -105,11 +115,11 @@ That the page keeps the latest code, and opens it in hand after a reload, is onl
 
 ### What the page shows
 
-No proof says what the page shows. Its reports of a loss or a verdict, its figures and pictures, that those agree with the record about day and night and with the forecast about the pink, interrupted drags, and copying and opening a link are only tested.
+No proof says what the page shows. Its reports of a loss or a verdict, its marks and scrolling, its figures and pictures, that those agree with the record about day and night and with the forecast about the pink, interrupted drags, and copying and opening a link are only tested.
 
 ## The code
 
-In site/src, rules/ has the physics, the record, the judge, the search for a better cottage, the round that's being played and the ledger, with no page in them. terms.stet and faithful.stet there say what the judge and the record are proved against. words/ has what the page says, draw/ paints the canvases, and views/ has the markup. game.stet and hand.stet hold the state, tuning.stet opens a link and keeps the throw for a reload, and app.stet has the claims about when the page pays.
+In site/src, rules/ has the physics, the record, the judge, a verdict's evidence, the search for a better cottage, the round that's being played and the ledger, with no page in them. terms.stet and faithful.stet there say what the judge and the record are proved against. words/ has what the page says, draw/ paints the canvases, and views/ has the markup. game.stet and hand.stet hold the state, tuning.stet opens a link and keeps the throw for a reload, and app.stet has the claims about when the page pays.
 
 The page uses Stet's look, icons, tabs, dialog, toasts and tooltips. It leaves out three parts that might have fitted:
 
