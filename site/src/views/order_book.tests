@@ -158,7 +158,7 @@ test "each letter gives its terms and pays its fee, until the purse is full" {
   }
 
   expect headline(tab) == "That's every commission fulfilled!"
-  expect text_of(tab, ".report button") == "Aim again"
+  expect text_of(tab, ".report button") == "Show me | Aim again"
 }
 
 fn shows_chosen_tab(tab: BrowserTab) -> Bool {
