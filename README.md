@@ -66,7 +66,7 @@ A verdict marks some of the record's events, on the strips and in the list. Judg
 - Pausing, or moving time by hand, ends the showing, and Play then runs on as usual. Looking again never pays.
 - A double sunrise or sunset whose three crossings are marked, however slow, gets a spyglass if the sun turns back in it by less than two hours on the sundial. That's measured before the sundial rounds to minutes.
 - The spyglass is there from a week before the double to a week after it, on that horizon's side of the cottage's view, clear of the cottage and the captions. If two doubles are that near, it's on the nearer.
-- It enlarges the sun's movement more than its size, so that the two turns are both in sight and at least two sun-widths apart. The sun shows dimly through the sea, and has a pink rim while it runs backward. Its center is above the horizon exactly when the record has the sun up. Sky and sea have one scale, so a sun that barely rose is seen to barely rise.
+- It enlarges the sun's movement more than its size, so that the two turns are both in sight and at least two sun-widths apart. The sun shows dimly through the sea, and has a pink rim while it runs backward. Its center is above the horizon exactly when the record has the sun up. Sky and sea have one scale, so a sun that barely rose is seen to barely rise. A sun that's very near, or turns back a long way, is drawn smaller in it than in the sky, so that both turns fit.
 
 ## What's proved, and what's tested
 
