@@ -42,6 +42,15 @@ The brief left these open:
 - If a win can't be saved, the player is told, and the next verdict tries again. But a tab whose save failed never overwrites another tab's win. If another has saved meanwhile, this one saves nothing more until it's reloaded, which loses its unsaved wins.
 - The pictures aren't to scale. The planet is far too large, a nearer sun rides a smaller arch, and time slows down near the star. None of that touches the record.
 
+## The report
+
+- A throw opens with "Off it goes", and its speed and heading as the sliders give them. After that the report gives the latest event, until the verdict.
+- A throw that escapes or hits the star is still reported at once, so it has no "Off it goes". Its report ends with its speed and heading instead.
+- While time plays, each line stays for at least a second of the player's clock, in fast forward too. Then the report moves on to the latest event, and drops those in between. Two events that read the same are one line.
+- The verdict doesn't wait, and nor does calling the planet back or tuning it. Pausing or moving time by hand at once gives the latest event at that moment, or the opening line if there's none. If Play follows, that line keeps what's left of its second.
+- A line that was kept waiting never replaces a newer one, and never outlives its throw. The pictures, the strips and the list don't wait.
+- A screen reader gets the same lines as the screen.
+
 ## The evidence
 
 A verdict marks some of the record's events, on the strips and in the list. Judged by themselves, the marks get the same verdict as the whole record, and a reason's dates and figures are those of its marks.
@@ -65,7 +74,8 @@ A verdict marks some of the record's events, on the strips and in the list. Judg
 - A verdict with marks has "Show me". It plays from a week before the first to exactly a week after the last, kept within the three years, and pauses there. It brings the cottage's view into sight, and the list keeps the current event in view. Fast forward applies, and pressing it again starts over.
 - Pausing, or moving time by hand, ends the showing, and Play then runs on as usual. Looking again never pays.
 - A double sunrise or sunset whose three crossings are marked, however slow, gets a spyglass if the sun turns back in it by less than two hours on the sundial. That's measured before the sundial rounds to minutes.
-- The spyglass is there from a week before the double to a week after it, on that horizon's side of the cottage's view, clear of the cottage and the captions. If two doubles are that near, it's on the nearer.
+- The spyglass is there from a week before the double to a week after it. If two doubles are that near, it's on the nearer.
+- It's wholly inside the cottage's view, and clear of the sky's own sun, the cottage and the captions. It hangs on the side that the sun isn't on, over a label that names its horizon and points to it. On a very stretched orbit, the sun can cross the sky in the week before or after a double. The spyglass then changes sides, and shrinks if it has to.
 - It enlarges the sun's movement more than its size, so that the two turns are both in sight and at least two sun-widths apart. The sun shows dimly through the sea, and has a pink rim while it runs backward. Its center is above the horizon exactly when the record has the sun up. Sky and sea have one scale, so a sun that barely rose is seen to barely rise. A sun that's very near, or turns back a long way, is drawn smaller in it than in the sky, so that both turns fit.
 
 ## What's proved, and what's tested
