@@ -47,7 +47,7 @@ test "a thrown planet's time passes, until a change to the throw calls it back" 
   set_throw(tab)
   tab.click("Throw")
   wait(2s)
-  expect headline(tab) == "It's in orbit"
+  expect headline(tab) == "Off it goes"
   wait(1s)
   expect (headline(tab), detail(tab)) == ("Sunrise in the east", "Year 1, week 13")
   tab.click("Increase spin")

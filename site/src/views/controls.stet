@@ -3,6 +3,7 @@ import icons { Icon }
 import ../game
 import ../rules/planet { sundial }
 import ../rules/throw { Throw, top_speed, top_spin }
+import ../words/narration { heading_reading, speed_reading }
 import ./twist { Twist }
 
 table Knob | label: Str | low: Int  | high: Int {
@@ -33,8 +34,8 @@ fn adjusted(throw: Throw, knob: Knob, to: Int) -> Throw {
 
 fn reading(throw: Throw, knob: Knob) -> Text {
   match knob {
-    :speed => "{(F64(throw.speed) / 10.0).to_fixed(1)} km/s"
-    :heading => "{throw.heading}°"
+    :speed => speed_reading(throw)
+    :heading => heading_reading(throw)
     :spin => spin_reading(throw)
     :cottage => "starts at {sundial(F64(throw.cottage).to_radians())}"
   }

@@ -1,5 +1,5 @@
 import test_tabs { BrowserTab, TestColor, css, wait }
-import ../playing { headline, is_pink, open_page, readings, set_throw }
+import ../playing { detail, headline, is_pink, open_page, readings, set_throw }
 
 with test_tabs
 
@@ -42,7 +42,7 @@ test "the arrow follows the pointer, and letting go throws" {
   point_to(tab, 0.64, -0.48)
   expect readings(tab).starts_with("30.0 km/s | 233°")
   tab.pointer_up()
-  expect headline(tab) == "It's in orbit"
+  expect (headline(tab), detail(tab)) == ("Off it goes", "Thrown at 30.0 km/s, heading 233°.")
 }
 
 test "a fling at the star is reported as it's let go" {

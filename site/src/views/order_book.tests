@@ -66,7 +66,7 @@ test "choosing another commission calls the planet back, but choosing the same o
   tab = aim_for_two_dawns()
   tab.double_click("Throw")
   choose(tab, "Two dawns a year")
-  expect headline(tab) == "It's in orbit"
+  expect headline(tab) == "Off it goes"
   choose(tab, "A shy sun")
   expect headline(tab) == "Ready to throw"
   throw_and_skip(tab)

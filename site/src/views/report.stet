@@ -20,7 +20,7 @@ live message = match game.outcome {
   :lost(loss) => Message {
     tone: :bad,
     headline: narration.loss_report(loss),
-    detail: "It earns nothing. {narration.loss_advice(loss)}",
+    detail: "It earns nothing. {narration.loss_advice(loss)} {narration.about_throw(game.throw)}",
   }
   :seen(planet, _) if game.is_aiming => Message {
     headline: "Ready to throw",
@@ -32,10 +32,7 @@ live message = match game.outcome {
 fn commentary() -> Message {
   match game.events.last_where(event => event.at <= game.now) {
     some(event) => Message { headline: narration.describe(event.sight), detail: date(event.at) }
-    none => Message {
-      headline: "It's in orbit",
-      detail: "The cottage will watch the sky for three years.",
-    }
+    none => Message { headline: "Off it goes", detail: narration.about_throw(game.throw) }
   }
 }
 

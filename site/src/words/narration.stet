@@ -3,6 +3,15 @@ import ../rules/calendar { date }
 import ../rules/orbit { Loss }
 import ../rules/planet { Planet, sundial }
 import ../rules/record { Event, Sight }
+import ../rules/throw { Throw }
+
+// The sliders and the report both give a throw in these words.
+pub fn speed_reading(throw: Throw) -> Text { "{(F64(throw.speed) / 10.0).to_fixed(1)} km/s" }
+pub fn heading_reading(throw: Throw) -> Text { "{throw.heading}°" }
+
+pub fn about_throw(throw: Throw) -> Text {
+  "Thrown at {speed_reading(throw)}, heading {heading_reading(throw)}."
+}
 
 pub fn describe(sight: Sight) -> Text {
   match sight {
