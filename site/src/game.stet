@@ -62,7 +62,7 @@ pub fn choose(chosen: Commission) { @round.choose(chosen) }
 
 pub fn launch() {
   @has_earned = false
-  @round.launch()
+  @round.launch(Clock.monotonic())
 }
 
 pub fn replay(earlier: Throw) {
@@ -94,7 +94,13 @@ fn advance(seconds: F64) {
 }
 
 fn change_playback(change: fn(edit Playback)) {
-  if @round.change_playback(change) { settle(@commission, @throw) }
+  (record, clock) = (@events, Clock.monotonic())
+  completes_watch = @round.change_playback((edit it) => {
+    change(edit it)
+    it.update_line(record, clock)
+  })
+
+  if completes_watch { settle(@commission, @throw) }
 }
 
 fn settle(ordered: Commission, thrown: Throw) {

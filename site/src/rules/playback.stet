@@ -3,7 +3,9 @@
 import ./calendar {
   Tick, in_years, last_tick, nearest_tick, ticks_per_week, week_after, week_before,
 }
+import ./line { Line }
 import ./planet { Planet }
+import ./record { Event }
 
 pub type Playback {
   pub readonly now: Tick,
@@ -11,6 +13,8 @@ pub type Playback {
   pub readonly is_playing: Bool,
   // Where a showing of the evidence pauses. It's kept until the player next moves time.
   pub readonly showing_until: Tick? = none,
+  // It's kept here so that it goes when its throw does.
+  pub readonly line: Line,
 }
   claim @now <= @seen
   claim if @is_playing { @now < last_tick }
@@ -21,7 +25,9 @@ pub type Playback {
   // What's been seen ends at the furthest moment that has been played or skipped to.
   claim every method { @seen == max(old @seen, @now) }
 
-pub fn Playback.new() -> Playback { Playback { now: 0, seen: 0, is_playing: true } }
+pub fn Playback.new(clock: MonotonicTime) -> Playback {
+  Playback { now: 0, seen: 0, is_playing: true, line: Line { event: none, since: clock } }
+}
 
 pub fn Playback.is_complete(self) -> Bool { @seen == last_tick }
 
@@ -60,6 +66,12 @@ pub fn Playback.toggle(edit self) {
   @showing_until = none
   if @now == last_tick { @now = 0 }
   @is_playing = not @is_playing
+}
+
+// Moving time by hand pauses it, so a line is only ever kept waiting by time that runs by itself.
+pub fn Playback.update_line(edit self, events: [Event], clock: MonotonicTime) {
+  if @is_playing and not @line.has_been_read(clock) { return }
+  @line = @line.replaced_by(events.last_where(event => event.at <= @now), clock)
 }
 
 fn Playback.move_to(edit self, tick: Tick) {

@@ -46,12 +46,12 @@ pub fn Round.choose(edit self, commission: Commission) {
   @commission = commission
 }
 
-pub fn Round.launch(edit self) {
+pub fn Round.launch(edit self, clock: MonotonicTime) {
   // A planet that will escape or hit the star is lost from the moment that it's thrown.
   claim (@phase is :losing(_)) == (fate_of(@throw) is :lost(_))
   claim if fate_of(@throw) is :orbits(_) { @phase is :watching(playback) and playback.seen == 0 }
 
-  @phase = if fate_of(@throw) is :lost(_) { :losing(0.0) } else { :watching(Playback()) }
+  @phase = if fate_of(@throw) is :lost(_) { :losing(0.0) } else { :watching(Playback(clock)) }
 }
 
 pub fn Round.prolong_loss(edit self, seconds: F64) {

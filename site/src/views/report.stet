@@ -30,7 +30,7 @@ live message = match game.outcome {
 }
 
 fn commentary() -> Message {
-  match game.events.last_where(event => event.at <= game.now) {
+  match game.playback?.line.event {
     some(event) => Message { headline: narration.describe(event.sight), detail: date(event.at) }
     none => Message { headline: "Off it goes", detail: narration.about_throw(game.throw) }
   }
