@@ -82,18 +82,31 @@ canvas { display: block; width: 100%; user-select: none; }
 
 #orbit { cursor: crosshair; touch-action: none; }
 
-/* It hangs in the sky, below the captions and to one side of the cottage. */
+/* It hangs below the captions. The sky's sun decides its side and its width. */
+.spyglass { position: absolute; top: calc(14px + 1.2rem); left: 0; }
+.spyglass.in-west { left: auto; right: 0; }
+
 #spyglass {
-  top: calc(14px + 1.2rem);
-  width: auto;
-  height: 47%;
+  position: static;
+  height: auto;
   aspect-ratio: 1;
   border-radius: 50%;
   box-shadow: 0 0 0 3px #c9a15a, 0 0 0 4px #151932;
 }
 
-#spyglass.east { left: 8px; }
-#spyglass.west { right: 8px; }
+.spyglass p {
+  position: relative;
+  width: fit-content;
+  margin: 1px auto 0;
+  padding: 1px 4px;
+  border-radius: 5px;
+  background: #c9a15a;
+  color: #151932;
+  font-size: 11px;
+  font-weight: 600;
+  line-height: 1.25;
+  text-align: center;
+}
 
 .tip {
   margin: 0;

@@ -2,6 +2,7 @@
 import ../rules/calendar { Tick }
 import ../rules/doubles { Double }
 import ../rules/pose { Pose }
+import ../rules/record { Side }
 import ../rules/vector { Vector }
 import ./color { backward, hex, white }
 import ./daylight { Light }
@@ -27,6 +28,26 @@ fn Lens.new(double: Double) -> Lens {
 }
 
 fn Lens.sun_from_top(self, tick: Tick) -> F64 { @horizon - @zoom * @double.sun_height(tick) }
+
+// The pixels that are left on each side of the glass, for its rim and a little sky.
+pub const inset = 8.0
+
+// As a fraction of the view's height. Any wider, and the glass would reach down to the cottage.
+const widest = 0.47
+
+// Which top corner of the cottage's view the glass hangs in, and how many pixels wide it is.
+pub data Perch { side: Side = :west, width: F64 = 0.0 }
+
+// The glass and its label keep to the half of the view that the sun isn't in, and shrink if its rim
+// reaches into that. The horizon can't decide it, as a very near sun can cross the sky in a week.
+pub fn Perch.clear_of(sun: Vector, sun_radius: F64, view_size: Vector) -> Perch {
+  strip = max(sun.x, view_size.x - sun.x) - sun_radius
+  room = min(strip, view_size.x / 2.0) - 2.0 * inset
+  Perch {
+    side: if sun.x > view_size.x / 2.0 { :east } else { :west },
+    width: min(room, widest * view_size.y),
+  }
+}
 
 pub fn draw_spyglass(surface: Surface, double: Double, now: Tick) {
   (lens, size) = (Lens(double), surface.height)

@@ -86,3 +86,29 @@ test "only a marked double that turns back by less than two hours has a spyglass
   )
   expect expect_true_views(Throw { speed, heading, spin, cottage }, commission) == count
 }
+
+// The layout makes the cottage's view at most 1.4 times as tall as it's wide. The sun's center
+// keeps within it, and its radius is at most 0.16 of the height.
+data Scene {
+  width: Int where 298 <= it <= 800,
+  height: Int where 200 <= it <= 560,
+  percent_across: Int where 0 <= it <= 100,
+  percent_radius: Int where 1 <= it <= 16,
+}
+
+test "wherever the sun is, the glass is beside it, within the view, and large enough to use" (
+  scene: Scene,
+) {
+  view_size = Vector(F64(scene.width), min(F64(scene.height), 1.4 * F64(scene.width)))
+  radius = view_size.y * F64(scene.percent_radius) / 100.0
+  for percent in [scene.percent_across, 50] {
+    sun = Vector(view_size.x * F64(percent) / 100.0, 0.3 * view_size.y)
+    perch = Perch.clear_of(sun, radius, view_size)
+    left = if perch.side == :east { inset } else { view_size.x - inset - perch.width }
+
+    // The rim is 4 pixels wide.
+    (from, to) = (left - 4.0, left + perch.width + 4.0)
+    expect to < sun.x - radius or sun.x + radius < from
+    expect 0.0 < from and to < view_size.x and perch.width > 60.0
+  }
+}

@@ -37,7 +37,8 @@ pub view Help() {
         <p>
           "A verdict marks the events that it rests on with a diamond, on the strips and in the "
           "list, and “Show me” plays them again. If the sun turns back by less than two hours in a "
-          "marked double sunrise or sunset, a spyglass on that horizon enlarges its movement."
+          "marked double sunrise or sunset, a spyglass that's trained on that horizon enlarges "
+          "its movement."
         </p>
         <p class="muted">
           "A year is one orbit, with a bead for each of its 52 weeks. The sundial reads 06:00 on "

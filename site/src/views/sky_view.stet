@@ -2,7 +2,7 @@ import browser
 import ../draw/frames { animate }
 import ../draw/island { draw_island }
 import ../draw/sky { Sky }
-import ../draw/spyglass { draw_spyglass }
+import ../draw/spyglass { Perch, draw_spyglass, inset }
 import ../draw/surface { Surface }
 import ../draw/trail { draw_forecast, draw_wake }
 import ../game
@@ -11,6 +11,9 @@ import ../rules/planet { sundial }
 import ../rules/pose { seconds_to_lose }
 
 var scenery_seconds = 0.0
+
+// This is set as the sky is drawn, so that it goes by the sun that's on the screen.
+var perch = Perch {}
 
 live is_day = game.pose.is_day()
 
@@ -26,6 +29,7 @@ fn draw(surface: Surface, seconds: F64) {
   if not Window.matches_media("(prefers-reduced-motion: reduce)") { @scenery_seconds += seconds }
   sky = Sky(surface, game.pose, @scenery_seconds)
   sky.draw()
+  @perch = Perch.clear_of(sky.sun_place(sky.pose), sky.sun_radius(), surface.size())
   draw_island(sky)
   if game.is_aiming { draw_forecast(sky, game.track) } else { draw_wake(sky, game.track, game.now) }
   if (game.phase, game.outcome) is (:losing(so_far), :lost(loss)) {
@@ -46,13 +50,22 @@ pub view SkyView() {
       on.mount={await animate(element, (surface, seconds) => draw(surface, seconds))}
     ></canvas>
     if @spied?.horizon is some(side) {
-      <canvas
-        id="spyglass"
-        class={if side == :east { "east" } else { "west" }}
-        role="img"
-        aria-label="A spyglass on the {side.name}ern horizon, where the sun is {if @is_day { "up" } else { "down" }}"
-        on.mount={await animate(element, (surface, _) => draw_close_up(surface))}
-      ></canvas>
+      <div
+        class="spyglass"
+        class.in-west={@perch.side == :west}
+        style.width="{@perch.width}px"
+        style.margin-inline="{inset}px"
+      >
+        <canvas
+          id="spyglass"
+          role="img"
+          aria-label="A spyglass on the {side.name}ern horizon, where the sun is {if @is_day { "up" } else { "down" }}"
+          on.mount={await animate(element, (surface, _) => draw_close_up(surface))}
+        ></canvas>
+        <p aria-hidden="true">
+          if side == :east { "← Eastern horizon" } else { "Western horizon →" }
+        </p>
+      </div>
     }
     <figcaption>
       <span>"From the cottage"</span>

@@ -1,4 +1,4 @@
-import test_tabs { BrowserTab, css, wait }
+import test_tabs { BoundingBox, BrowserTab, css, wait }
 import ../playing {
   color_in, detail, is_pink, open_page, open_verdict, set_throw, text_of, throw_and_skip,
 }
@@ -152,7 +152,7 @@ test "there's a spyglass only within a week of a marked double, and never before
   expect text_of(tab, "#date").starts_with("Year 1, week 2") and spyglass(tab) == "none"
 }
 
-test "the spyglass is round, on its horizon's side, and clear of the cottage and the captions" {
+test "the spyglass is round, names its horizon, and is clear of the cottage and the captions" {
   set_time_limit(120s)
   tab = open_verdict(mercury)
   for (width, height) in [
@@ -161,6 +161,8 @@ test "the spyglass is round, on its horizon's side, and clear of the cottage and
     tab.resize(width, height)
     for year in [1, 2] {
       tab.click("The sun stops and turns east Year {year}, week 24")
+      wait(250ms)
+      expect text_of(tab, ".spyglass p") == ["← Eastern horizon", "Western horizon →"][year - 1]
       (sky, glass) = (tab.bounding_box(css("#sky")), tab.bounding_box(css("#spyglass")))
       expect (glass.width - glass.height).abs() < 1.0
       expect sky.x < glass.x and glass.x + glass.width < sky.x + sky.width
@@ -171,8 +173,71 @@ test "the spyglass is round, on its horizon's side, and clear of the cottage and
       (radius, unit) = (glass.width / 2.0, min(sky.height, 0.8 * sky.width) / 100.0)
       across = glass.x + radius - sky.x - sky.width / 2.0
       above = sky.y + 0.64 * sky.height - 12.5 * unit - glass.y - radius
-      expect (across < 0.0) == (year == 1)
+      expect (across > 0.0) == (year == 1)
       expect max(across.abs() - 10.8 * unit, 0.0).hypot(above) > radius + 4.0
+
+      label = tab.bounding_box(css(".spyglass p"))
+      cottage = BoundingBox {
+        x: sky.x + sky.width / 2.0 - 10.8 * unit,
+        y: sky.y + 0.64 * sky.height - 12.5 * unit,
+        width: 21.6 * unit,
+        height: 18.5 * unit,
+      }
+
+      expect not label.overlaps(cottage) and label.y + label.height < sky.y + sky.height - 30.0
     }
   }
+}
+
+// The glass, its rim and its label keep to the half of the view that the sun's center isn't in. So
+// to cover any of the sun, their inner edge would have to cross it.
+fn expect_clear_of_sun(tab: BrowserTab) {
+  (sky, glass) = (tab.bounding_box(css("#sky")), tab.bounding_box(css(".spyglass")))
+  (left, top) = (glass.x - sky.x - 4.0, glass.y - sky.y - 4.0)
+  (right, bottom) = (left + glass.width + 8.0, top + glass.height + 4.0)
+  expect glass.width > 80.0 and not tab.overflows_horizontally(css(".spyglass"))
+  expect 0.0 < left and right < sky.width and 0.0 < top and bottom < sky.height
+
+  is_morning = text_of(tab, "#sundial") < "Sundial 12:00"
+  expect if is_morning { left > sky.width / 2.0 } else { right < sky.width / 2.0 }
+  for i in 0..=12 {
+    down = top + (bottom - top) * F64(i) / 12.0
+    expect not has_sun_at(
+      tab,
+      (if is_morning { left } else { right }) / sky.width,
+      down / sky.height,
+    )
+  }
+}
+
+// The last two suns are huge, and pass overhead within a week of their third crossing.
+test "the spyglass covers none of the sky's sun, at a turn or at any frame of a showing" {
+  set_time_limit(4m)
+  (code, (width, height), entry, sun) = each(
+    (
+      "encore.300.62.215.51",
+      (1366, 768),
+      "The sun stops and turns east Year 1, week 40",
+      (0.16, 0.55),
+    ),
+    (mercury, (390, 800), "The sun stops and turns east Year 2, week 24", (0.85, 0.62)),
+    ("double_sunrise.350.153.27.192", (320, 600), "Noon begins Year 2, week 3", (0.5, 0.3)),
+    ("double_sunrise.350.153.27.192", (1088, 1000), "Noon begins Year 2, week 3", (0.5, 0.3)),
+  )
+  tab = open_verdict(code, width, height)
+  tab.click(entry)
+  wait(250ms)
+  expect has_sun_at(tab, sun.0, sun.1)
+  expect_clear_of_sun(tab)
+
+  // Fast forward would jump straight over a near sun's crossing.
+  if code.starts_with("encore") { tab.click("Fast forward") }
+  tab.click("Show me")
+  while tab.is_visible("Pause") {
+    wait(250ms)
+    if spyglass(tab) != "none" { expect_clear_of_sun(tab) }
+  }
+
+  wait(250ms)
+  expect_clear_of_sun(tab)
 }
