@@ -1,6 +1,6 @@
 // The line that the report gives between a throw and its verdict. Nothing is queued behind it, so
 // there's no backlog: when it's replaced, it's by whatever is the latest then.
-import ./calendar { date }
+import ./calendar { date, ticks_per_week }
 import ./record { Event }
 
 const reading_time = 1s
@@ -16,6 +16,10 @@ pub fn Line.replaced_by(self, event: Event?, clock: MonotonicTime) -> Line {
 }
 
 pub fn reads_alike(one: Event?, other: Event?) -> Bool {
+  claim if one == other { result }
+  claim if result { one?.sight == other?.sight }
+  claim if result and (one, other) is (some(a), some(b)) { (a.at - b.at).abs() <= ticks_per_week }
+
   match (one, other) {
     (some(a), some(b)) => a.sight == b.sight and date(a.at) == date(b.at)
     else => one == other

@@ -3,7 +3,7 @@
 import ./calendar {
   Tick, in_years, last_tick, nearest_tick, ticks_per_week, week_after, week_before,
 }
-import ./line { Line }
+import ./line { Line, reads_alike }
 import ./planet { Planet }
 import ./record { Event }
 
@@ -24,6 +24,12 @@ pub type Playback {
   }
   // What's been seen ends at the furthest moment that has been played or skipped to.
   claim every method { @seen == max(old @seen, @now) }
+  // While time plays, nothing takes a line away before it has had its second.
+  claim every method {
+    if @is_playing and not reads_alike(old @line.event, @line.event) {
+      @line.since - old @line.since >= 1s
+    }
+  }
 
 pub fn Playback.new(clock: MonotonicTime) -> Playback {
   Playback { now: 0, seen: 0, is_playing: true, line: Line { event: none, since: clock } }
@@ -70,8 +76,33 @@ pub fn Playback.toggle(edit self) {
 
 // Moving time by hand pauses it, so a line is only ever kept waiting by time that runs by itself.
 pub fn Playback.update_line(edit self, events: [Event], clock: MonotonicTime) {
+  spec must_wait = old @is_playing and clock - old @line.since < 1s
+  claim if must_wait {
+    @line == old @line
+  } else {
+    @line.event == events.last_where(event => event.at <= @now)
+  }
+
+  claim @line.since
+    == if reads_alike(old @line.event, @line.event) { old @line.since } else { clock }
+
+  // A line is never old news when it appears, and time never waits for one.
+  claim if is_in_order(events) and @line != old @line {
+    every event in events {
+      if event.at <= @now { @line.event is some(given) and event.at <= given.at <= @now }
+    }
+  }
+
+  claim identical(self, Playback { ..old self, line: @line })
+
   if @is_playing and not @line.has_been_read(clock) { return }
   @line = @line.replaced_by(events.last_where(event => event.at <= @now), clock)
+}
+
+spec fn is_in_order(events: [Event]) -> Bool {
+  every later in 0..events.size {
+    every earlier in 0..later { events[earlier].at <= events[later].at }
+  }
 }
 
 fn Playback.move_to(edit self, tick: Tick) {

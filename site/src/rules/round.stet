@@ -2,6 +2,7 @@
 // value so that its claims hold whatever the page does with it.
 import ./calendar { last_tick }
 import ./commissions { Commission, first_commission }
+import ./line { Line }
 import ./orbit { fate_of }
 import ./playback { Playback }
 import ./throw { Throw, first_throw }
@@ -50,6 +51,9 @@ pub fn Round.launch(edit self, clock: MonotonicTime) {
   // A planet that will escape or hit the star is lost from the moment that it's thrown.
   claim (@phase is :losing(_)) == (fate_of(@throw) is :lost(_))
   claim if fate_of(@throw) is :orbits(_) { @phase is :watching(playback) and playback.seen == 0 }
+
+  // No line outlives its throw, and the opening line's second starts afresh.
+  claim if @phase is :watching(playback) { playback.line == Line { event: none, since: clock } }
 
   @phase = if fate_of(@throw) is :lost(_) { :losing(0.0) } else { :watching(Playback(clock)) }
 }
