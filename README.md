@@ -97,6 +97,15 @@ Where the sun is computed to be is only tested, and so are its turns, and that t
 
 The terms are those in rules/terms.stet. That they mean what the letters say is for a reader to check, helped by hand-written cases, and a test fails if a letter's terms are reworded. Tests show that each commission can be met, and hold the reason for every kind of miss against the record. That the search never overlooks a place, and that the advice follows what it found, are tested against a trial of all 360.
 
+### The report
+
+- Each throw that stays in orbit starts with the opening line, and with a fresh second.
+- While time plays, a line is kept until it has had its second. Updating it after that, or while time is paused, gives the latest event at that moment, or the opening line if there's none.
+- So a line that appears is never older than any event up to that moment, if the events are in order. Updating it doesn't move time.
+- Two lines share a second only if they're the same kind of event, within a week of each other.
+
+It's only tested that the page updates the line on every frame and every move of time, with the real clock and the throw's own record, and that it shows that line. So is that the verdict, a loss and calling the planet back don't wait. A screen reader's text is read back from the page, but no real screen reader has been tried.
+
 ### The evidence
 
 - The marks that are found for a verdict are events of the record, and judged by themselves they win or miss just as the whole record does.
@@ -105,7 +114,7 @@ The terms are those in rules/terms.stet. That they mean what the letters say is 
 
 That they're the very events that the rules name is only tested, against a separate model, on drawn throws and on suns that wander at random. For a miss, the proof alone would allow no marks at all. It's also only tested that a reason's figures are those of its marks, that "Show me" is given the first mark and the last, and that the verdict and the purse stay as they were while it plays.
 
-Nothing about the spyglass is proved. Drawn throws check its two turns, and hold its horizon against the record to the very tick. Its pixels, and its place at six sizes of window, are read back from Chromium. That it enlarges the movement more than the size is only reasoned, in draw/spyglass.stet.
+Nothing about the spyglass is proved. Drawn throws check its two turns, and hold its horizon against the record to the very tick. Drawn suns and sizes of view check that it hangs clear of the sun. Its pixels, its place at six sizes of window, and that it's clear of the sun through four showings are read back from Chromium. That it enlarges the movement more than the size is only reasoned, in draw/spyglass.stet.
 
 ### The winnings
 
@@ -129,7 +138,7 @@ No proof says what the page shows. Its reports of a loss or a verdict, its marks
 
 ## The code
 
-In site/src, rules/ has the physics, the record, the judge, a verdict's evidence, the search for a better cottage, the round that's being played and the ledger, with no page in them. terms.stet and faithful.stet there say what the judge and the record are proved against. words/ has what the page says, draw/ paints the canvases, and views/ has the markup. game.stet and hand.stet hold the state, tuning.stet opens a link and keeps the throw for a reload, and app.stet has the claims about when the page pays.
+In site/src, rules/ has the physics, the record, the judge, a verdict's evidence, the search for a better cottage, the round that's being played, the report's line and the ledger, with no page in them. terms.stet and faithful.stet there say what the judge and the record are proved against. words/ has what the page says, draw/ paints the canvases, and views/ has the markup. game.stet and hand.stet hold the state, tuning.stet opens a link and keeps the throw for a reload, and app.stet has the claims about when the page pays.
 
 The page uses Stet's look, icons, tabs, dialog, toasts and tooltips. It leaves out three parts that might have fitted:
 
