@@ -104,7 +104,7 @@ The terms are those in rules/terms.stet. That they mean what the letters say is 
 - So a line that appears is never older than any event up to that moment, if the events are in order. Updating it doesn't move time.
 - Two lines share a second only if they're the same kind of event, within a week of each other.
 
-It's only tested that the page updates the line on every frame and every move of time, with the real clock and the throw's own record, and that it shows that line. So is that the verdict, a loss and calling the planet back don't wait. A screen reader's text is read back from the page, but no real screen reader has been tried.
+It's only tested that the page updates the line on every frame and every move of time, with the page's clock and the throw's own record, and that it shows that line. That the verdict, a loss and calling the planet back don't wait is only tested too. A screen reader's text is read back from the page, but no real screen reader has been tried.
 
 ### The evidence
 
