@@ -80,57 +80,58 @@ A verdict marks some of the record's events, on the strips and in the list. Judg
 
 ## What's proved, and what's tested
 
-`stet prove` shows what's in each list, for calls that return. The paragraph after it says where that stops.
+Each list below is proved by `stet prove`, and the text after it says what's only tested. The proofs say that an answer is right when one is given. That the page never stops with an error instead is only tested.
 
 ### The record
 
 - In every record, sunrises and sunsets alternate, and the events are in order of time.
-- Each sunrise, sunset, and beginning or end of noon is dated to a moment at which the computed sun crosses that very line, in that direction. So it names the right horizon. The record ends with the sun in the part of the sky where it then is.
+- Each sunrise, sunset, and beginning or end of noon is dated to a moment at which the computed sun does just that, on the horizon that it names.
+- When the three years end, the record and the computed sun agree on whether it's night, morning, noon or afternoon.
 
-Where the sun is computed to be is only tested, and so are its turns, and that the record misses nothing. Orbits, escapes and collisions are compared with a step-by-step model of gravity, and one day with Mercury's. A lookout with its own geometry checks each event, and looks four times a week for any day, night, noon or turn that's missing.
+It's only tested that the sun's place and its turns are computed rightly, that the record misses nothing, and that the right throws are found to escape or hit the star. Orbits, escapes and collisions are compared with a step-by-step model of gravity, and one day with Mercury's. A lookout with its own geometry checks each event, and looks four times a week for any day, night, noon or turn that's missing.
 
 ### The judge
 
 - Each of the eight commissions is accepted exactly when the events meet its terms, whatever the events are.
 - No commission is accepted without a sunrise.
-- When the search behind "Try moving the cottage" finds a place, the same throw from that place meets the double sunrise's terms.
+- Any place that the search behind "Try moving the cottage" finds would give a double sunrise. The search checks that on every call, by asking the judge.
 
 The terms are those in rules/terms.stet. That they mean what the letters say is for a reader to check, helped by hand-written cases, and a test fails if a letter's terms are reworded. Tests show that each commission can be met, and hold the reason for every kind of miss against the record. That the search never overlooks a place, and that the advice follows what it found, are tested against a trial of all 360.
 
 ### The report
 
 - Each throw that stays in orbit starts with the opening line, and with a fresh second.
-- While time plays, a line is kept until it has had its second. Updating it after that, or while time is paused, gives the latest event at that moment, or the opening line if there's none.
-- So a line that appears is never older than any event up to that moment, if the events are in order. Updating it doesn't move time.
-- Two lines share a second only if they're the same kind of event, within a week of each other.
+- While time plays, a line is kept until it has had its second. Two events share a second only if they're of the same kind, and within a week of each other.
+- When the line is updated after its second, or while time is paused, it becomes the latest event at that moment, or the opening line if there's none.
+- Updating the line never moves time or holds it up.
 
 It's only tested that the page updates the line on every frame and every move of time, with the page's clock and the throw's own record, and that it shows that line. That the verdict, a loss and calling the planet back don't wait is only tested too. A screen reader's text is read back from the page, but no real screen reader has been tried.
 
 ### The evidence
 
-- The marks that are found for a verdict are events of the record, and judged by themselves they win or miss just as the whole record does.
-- A showing starts a week before the first moment that it's given and ends a week after the last, kept within the three years. It never runs past that end, and it pauses by itself only there. Pausing or moving time by hand ends it.
+- A verdict's marks are events of the record, and judged by themselves they win or miss just as the whole record does.
+- A showing starts a week before the first mark that it's given and ends a week after the last, kept within the three years. It never runs past that end, and it pauses by itself only there. Pausing or moving time by hand ends it.
 - Moving time never undoes what's been seen, and a watch is completed only once.
 
-That they're the very events that the rules name is only tested, against a separate model, on drawn throws and on suns that wander at random. For a miss, the proof alone would allow no marks at all. It's also only tested that a reason's figures are those of its marks, that "Show me" is given the first mark and the last, and that the verdict and the purse stay as they were while it plays.
+Finding the marks is only tested, against a separate model, on random throws and on suns that wander at random. The proof alone would allow a miss with no marks, or a win whose marks aren't found, which would be an error on the page. It's also only tested that a reason's figures are those of its marks, that "Show me" is given the first mark and the last, that time runs forward as it plays, and that the verdict and the purse stay as they were.
 
-Nothing about the spyglass is proved. Drawn throws check its two turns, and hold its horizon against the record to the very tick. Drawn suns and sizes of view check that it hangs clear of the sun. Its pixels, its place at six sizes of window, and that it's clear of the sun through four showings are read back from Chromium. That it enlarges the movement more than the size is only reasoned, in draw/spyglass.stet.
+Nothing about the spyglass is proved. Tests on random throws check its two turns, and that its sun is up exactly when the record says. Tests on random suns and sizes of view check that it hangs clear of the sun. Its pixels, its place at six sizes of window, and that it's clear of the sun through four showings are read back from Chromium. That it enlarges the movement more than the size is only reasoned, in draw/spyglass.stet.
 
 ### The winnings
 
 - The ledger pays a commission's fee exactly when the judge accepts the throw and it hasn't been paid before. A throw that's found to be lost leaves the ledger as it was.
-- An award keeps the throw that won it, and the ledger never drops or changes an award.
+- An award keeps the throw that won it, and paying for one commission never drops or changes another's award.
 - The crowns are the fees of the commissions that have been paid, each counted once.
-- The page asks the ledger to pay only once the three years have been seen or skipped, and only for the commission that's chosen and the throw that's set. Nothing else on the page can reach the ledger's payment or write to the saved winnings. The only other write is the tuning's, which goes to the tab's own storage.
+- The page asks the ledger to pay only once the three years have been seen or skipped, and only for the commission that's chosen and the throw that's set. Nothing else on the page can pay, or write to the saved winnings.
 - Changing the commission or the throw calls the planet back, and each throw is watched from its start. A throw that's found to be lost is lost from the moment that it's thrown, and is never watched.
 
-The proof about the page covers every handler, and relies on Stet's experimental model of pages. It doesn't say that the page ever does pay. That's tested, by playing all eight commissions. Nor does it say that the ledger which `game.settle` saves is the one that it read, so it's only tested that earlier awards outlast a save, in one tab and in two. That reading keeps every sound award is tested on drawn mixtures of sound and damaged ones. They aren't judged again.
+The proof about the page covers every handler, and relies on Stet's experimental model of pages. It doesn't say that the page ever does pay. That's tested, by playing all eight commissions. Saving the winnings and reading them back are only tested too: that earlier awards outlast a save, in one tab and in two, and that a damaged award costs no sound one. A saved award isn't judged again.
 
 ### Links and reloads
 
-- A link's code reads back as the very commission and throw that it was written from. A tab keeps its tuning as the same code.
+- A link's code reads back as the very commission and throw that it was written from.
 
-That the page keeps the latest code, and opens it in hand after a reload, is only tested, on drawn sequences of what a player can do to the throw and the address. A reload of a page that Back woke from the browser's cache has only been tried by hand.
+That a tab keeps its latest commission and throw, and brings them back in hand after a reload, is only tested, on random sequences of what a player can do to the throw and the address. A reload of a page that Back woke from the browser's cache has only been tried by hand.
 
 ### What the page shows
 
