@@ -1,10 +1,29 @@
 // Steps that the page's tests share.
-import test_tabs { BrowserTab, TestColor, css, open_tab }
+import test_tabs { BrowserTab, TestColor, css, open_blank_tab, open_tab }
 
 pub fn open_page(address: Str = "/") -> BrowserTab {
   tab = open_tab(address)
   tab.set_frame_rate(4)
   tab
+}
+
+pub fn open_phone(code: Str) -> BrowserTab {
+  tab = open_blank_tab()
+  tab.add_touch_screen()
+  tab.resize(390, 800)
+  tab.visit("/?throw={code}")
+  tab.set_frame_rate(4)
+  tab
+}
+
+// How many pixels down the page is scrolled.
+pub fn scrolled(tab: BrowserTab) -> F64 { -tab.bounding_box(css("html")).y }
+
+// A negative `down` swipes up.
+pub fn swipe(tab: BrowserTab, target: Str, x: F64, y: F64, down: F64) {
+  tab.finger_down(css(target), x, y)
+  tab.finger_move(css(target), x, y + down)
+  tab.finger_up()
 }
 
 pub fn set_throw(
