@@ -1,4 +1,4 @@
-// What goes for every drag, whichever picture it's in.
+// What goes for every drag, whichever picture or slider it's in.
 import test_tabs { BrowserTab, css }
 import ./playing { open_page, readings, text_of }
 
@@ -34,18 +34,29 @@ test "a drag follows the finger that began it, and no other" {
   expect state(tab) != held
 }
 
+test "a finger that lands on a slider during another's drag doesn't move it" {
+  tab = open_paused()
+  tab.finger_down(css("#dial"), 60.0, 20.0)
+  tab.finger_move(css("#dial"), 90.0, 20.0)
+  held = state(tab)
+  tab.finger_down(css("#knob-speed"), 20.0, 10.0, finger: 2)
+  tab.finger_move(css("#knob-speed"), 60.0, 10.0, finger: 2)
+  tab.finger_up(finger: 2)
+  expect state(tab) == held
+}
+
 test "a drag is over once the window has been left" {
   set_time_limit(120s)
-  (tab, canvas) = (open_paused(), css(each(draggable)))
+  (tab, target) = (open_paused(), css(each(draggable[..] + ["#knob-speed"])))
   untouched = state(tab)
-  tab.point_at(canvas, 60.0, 20.0)
+  tab.point_at(target, 60.0, 20.0)
   tab.pointer_down()
-  tab.point_at(canvas, 90.0, 20.0)
+  tab.point_at(target, 90.0, 20.0)
   expect state(tab) != untouched
   tab.hide()
   tab.show()
   left = state(tab)
-  tab.point_at(canvas, 140.0, 100.0)
+  tab.point_at(target, 140.0, 100.0)
   tab.pointer_up()
   expect state(tab) == left
 }

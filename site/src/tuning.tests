@@ -41,10 +41,10 @@ type Interruption = escape | lost_touch | window_left | reload
 
 test "a drag that isn't finished leaves no trace, however it ends" {
   set_time_limit(120s)
-  (tab, canvas) = (open_page(linked), css(each("#orbit", "#dial")))
+  (tab, target) = (open_page(linked), css(each("#orbit", "#dial", "#knob-spin")))
   before = readings(tab)
-  tab.finger_down(canvas, 60.0, 20.0)
-  tab.finger_move(canvas, 140.0, 60.0)
+  tab.finger_down(target, 60.0, 20.0)
+  tab.finger_move(target, 140.0, 60.0)
   expect readings(tab) != before
   match each(Interruption.all) {
     :escape => tab.press("escape")

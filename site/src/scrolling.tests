@@ -1,0 +1,57 @@
+// Scrolling the page changes nothing in the game, wherever the finger lands and whenever.
+import random
+import test_tabs { BrowserTab, css }
+import ./playing { marks, open_phone, readings, scrolled, text_of }
+
+with test_tabs
+
+type Stage = in_hand | in_flight | at_verdict | lost
+
+fn open_at(stage: Stage) -> BrowserTab {
+  tab = open_phone(if stage == :lost { "encore.500.90.150.0" } else { "encore.267.90.150.0" })
+  if stage != :in_hand { tab.tap("Throw") }
+  if stage == :at_verdict { tab.tap("Skip to the verdict") }
+  tab
+}
+
+fn state(tab: BrowserTab) -> Text {
+  time = if tab.is_visible("Pause") { "playing" } else { text_of(tab, "#date") }
+  "{readings(tab)} | {tab.address()} | {text_of(tab, ".next")} | {time} | {marks(tab).size} marks"
+}
+
+// The finger wobbles as it lands, and then goes up or down at a slant, whichever has more room.
+fn expect_only_scrolling(tab: BrowserTab, target: Str, x: F64, y: F64, edit chance: random.Rng) {
+  // This brings the target into sight.
+  tab.hover(css(target))
+  (before, scrolled_before) = (state(tab), scrolled(tab))
+  down = if scrolled_before > 400.0 { 60.0 } else { -60.0 }
+  tab.finger_down(css(target), x, y)
+  tab.finger_move(css(target), x + 16.0 * chance.float() - 8.0, y + 4.0 * chance.float() - 2.0)
+  expect state(tab) == before
+  tab.finger_move(css(target), x + 40.0 * chance.float() - 20.0, y + down)
+  tab.finger_move(css(target), x + 40.0, y + down)
+  tab.finger_up()
+  expect state(tab) == before and scrolled(tab) != scrolled_before
+}
+
+test "a swipe from any control only scrolls" {
+  set_time_limit(120s)
+  stage = each(Stage.all)
+  tab = open_at(stage)
+  var chance = random.new(u64(Int(stage)))
+  sliders = ["#knob-speed", "#knob-heading", "#knob-spin", "#knob-cottage"]
+  for target in sliders[..] + ["#chart", ".next", "[aria-label='Increase spin']"] {
+    box = tab.bounding_box(css(target))
+    for _ in 0..2 {
+      x = (0.05 + 0.9 * chance.float()) * box.width
+      expect_only_scrolling(tab, target, x, box.height / 2.0, edit chance)
+    }
+  }
+
+  // These are the sliders' thumbs, which are 16 pixels wide.
+  for i, fraction in [if stage == :lost { 1.0 } else { 0.534 }, 0.25, 0.6875, 0.0] {
+    box = tab.bounding_box(css(sliders[i]))
+    x = 8.0 + fraction * (box.width - 16.0)
+    expect_only_scrolling(tab, sliders[i], x, box.height / 2.0, edit chance)
+  }
+}
