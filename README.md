@@ -24,7 +24,8 @@ The cottage watches for three years, and then you get the verdict, which you can
 - A sunrise is undone when the next sunset is on the same horizon. If the sun turned back but never rose twice running on one horizon, a missed double sunrise gets the date of the first undone sunrise and what came next, or is told that there was none. So does an encore with no double sunrise.
 - Only those reasons come with advice. It's to move the cottage if any of its 360 places would give a double sunrise with the same speed, heading and spin, and otherwise to change the spin or the orbit.
 - A letter's hint is general, and doesn't depend on the throw.
-- A reload brings back the commission and the throw as they were last set, with the planet in hand. It never pays for a flight whose verdict wasn't reached. A drag that's canceled, or cut short by the reload, leaves no trace.
+- A reload brings back the commission and the throw as they were last set, with the planet in hand. It never pays for a flight whose verdict wasn't reached.
+- A drag that's canceled, or cut short by a reload, puts the settings back, on a slider too. If it had called the planet back, the planet stays in hand.
 - Each tab keeps its own throw, and tuning adds no steps to Back. A link gives that link's throw, and an unreadable one gives a notice and the opening throw. With no link, a tab gets the throw that it last tuned, or else the opening one.
 - A link leaves the address once the commission or the throw is changed. The tuning is then in the tab's session storage, as a link's code under the key `tuning`, and is ignored if it can't be read. If the browser won't store it, the address follows the throw instead, and may lag a moment behind a long drag.
 
@@ -41,6 +42,12 @@ The brief left these open:
 - An award that can be read is trusted, even if it was written by hand. It's never judged again.
 - If a win can't be saved, the player is told, and the next verdict tries again. But a tab whose save failed never overwrites another tab's win. If another has saved meanwhile, this one saves nothing more until it's reloaded, which loses its unsaved wins.
 - The pictures aren't to scale. The planet is far too large, a nearer sun rides a smaller arch, and time slows down near the star. None of that touches the record.
+
+## Dragging and scrolling
+
+- Scrolling the page never changes the throw, throws the planet or calls it back.
+- A swipe up or down from a slider or the strips only scrolls, and a flight or a verdict carries on. A tap sets them, and so does a finger once it has gone 16 pixels sideways. A pen counts as a finger.
+- A finger doesn't set a slider if it lands to stop the page from gliding, or while another finger is down.
 
 ## The report
 

@@ -1,45 +1,87 @@
 // The drag that's changing the throw, if there is one. Only one pointer can hold the planet at a
 // time, and a drag that's interrupted puts the throw back as it was.
+import browser
 import ./game
 import ./rules/throw { Throw }
 import ./rules/vector { Vector }
+import ./swipe { Swipe }
 
 // A press that moves fewer pixels than this is only a click.
 const least_drag = 4.0
 
-data Grip { pointer: Int, pressed_at: Vector, before: Throw, has_moved: Bool = false }
+pub type Handle = arrow | close_up | slider(name: Text)
+
+// Putting the throw back can't undo calling the planet back. So a finger that may be scrolling the
+// page changes nothing until it has gone sideways.
+type Stage = may_scroll | pressed | dragging
+
+data Grip { handle: Handle, pointer: Int, pressed_at: Vector, before: Throw, stage: Stage }
 
 var grip: Grip? = none
 
-pub live is_holding = @grip is not none
+pub live held: Handle? = @grip?.handle
 
 // The throw without any drag that could still be canceled.
-pub live settled_throw = if @grip is some(grip) and grip.has_moved {
+pub live settled_throw = if @grip is some(grip) and grip.stage == :dragging {
   grip.before
 } else {
   game.throw
 }
 
 // Returns whether this press has taken hold.
-pub fn grab(event: PointerEvent) -> Bool {
+pub fn grab(event: PointerEvent, handle: Handle, may_scroll: Bool = false) -> Bool {
   if event.button != 0 or (@grip is some(grip) and grip.pointer != event.id) { return false }
-  @grip = Grip { pointer: event.id, pressed_at: Vector(event.x, event.y), before: game.throw }
+  @grip = Grip {
+    handle,
+    pointer: event.id,
+    pressed_at: Vector(event.x, event.y),
+    before: game.throw,
+    stage: if may_scroll { :may_scroll } else { :pressed },
+  }
+
   true
 }
 
 // Returns whether this move is part of a drag.
 pub fn drag(event: PointerEvent) -> Bool {
-  held = grip_of(event) else return false
-  is_drag = held.has_moved or (Vector(event.x, event.y) - held.pressed_at).length() >= least_drag
-  @grip = Grip { ..held, has_moved: is_drag }
-  is_drag
+  before = grip_of(event) else return false
+  travel = Vector(event.x, event.y) - before.pressed_at
+  stage: Stage = match (before.stage, Swipe.of(travel)) {
+    (:may_scroll, :up_or_down) => {
+      @grip = none
+      return false
+    }
+    (:may_scroll, :sideways) => :dragging
+    (:pressed, _) if travel.length() >= least_drag => :dragging
+    else => before.stage
+  }
+
+  @grip = Grip { ..before, stage }
+  stage == :dragging
+}
+
+// Changes the throw as part of a drag, however short. Returns false if there can't be one yet.
+pub fn aim(changed: Throw) -> Bool {
+  before = @grip else return false
+  if before.stage == :may_scroll { return false }
+  @grip = Grip { ..before, stage: :dragging }
+  game.aim(changed)
+  true
 }
 
 // Returns whether this completes a drag.
 pub fn release(event: PointerEvent) -> Bool {
-  held = grip_of(event) else return false
+  last = grip_of(event) else return false
   @grip = none
-  held.has_moved
+  last.stage == :dragging
+}
+
+// This comes just after a finger's `grab`. The page may be moving already, under another finger or
+// by gliding on after a swipe. A touch that stops a glide is one that can't be canceled.
+pub fn land(touch: TouchEvent) {
+  if @grip?.stage == :may_scroll and (touch.touches.size > 1 or not touch.cancelable) {
+    @grip = none
+  }
 }
 
 // The browser has taken this pointer away.
@@ -48,7 +90,7 @@ pub fn slip(event: PointerEvent) {
 }
 
 pub fn cancel() {
-  if @grip is some(grip) and grip.has_moved { game.aim(grip.before) }
+  if @settled_throw != game.throw { game.aim(@settled_throw) }
   @grip = none
 }
 

@@ -19,33 +19,33 @@ fn state(tab: BrowserTab) -> Text {
   "{readings(tab)} | {tab.address()} | {text_of(tab, ".next")} | {time} | {marks(tab).size} marks"
 }
 
-// The finger wobbles as it lands, and then goes up or down at a slant, whichever has more room.
+// The finger wobbles as it lands, goes up at a slant, and veers sideways. Then it does so downward.
 fn expect_only_scrolling(tab: BrowserTab, target: Str, x: F64, y: F64, edit chance: random.Rng) {
-  // This brings the target into sight.
-  tab.hover(css(target))
-  (before, scrolled_before) = (state(tab), scrolled(tab))
-  down = if scrolled_before > 400.0 { 60.0 } else { -60.0 }
-  tab.finger_down(css(target), x, y)
-  tab.finger_move(css(target), x + 16.0 * chance.float() - 8.0, y + 4.0 * chance.float() - 2.0)
-  expect state(tab) == before
-  tab.finger_move(css(target), x + 40.0 * chance.float() - 20.0, y + down)
-  tab.finger_move(css(target), x + 40.0, y + down)
-  tab.finger_up()
-  expect state(tab) == before and scrolled(tab) != scrolled_before
+  before = state(tab)
+  for down in [-60.0, 60.0] {
+    scrolled_before = scrolled(tab)
+    tab.finger_down(css(target), x, y)
+    tab.finger_move(css(target), x + 16.0 * chance.float() - 8.0, y + 4.0 * chance.float() - 2.0)
+    expect state(tab) == before
+    tab.finger_move(css(target), x + 40.0 * chance.float() - 20.0, y + down)
+    expect (scrolled(tab) - scrolled_before) * down < 0.0
+    tab.finger_move(css(target), x - 30.0, y)
+    tab.finger_up()
+    expect state(tab) == before
+  }
 }
 
 test "a swipe from any control only scrolls" {
   set_time_limit(120s)
   stage = each(Stage.all)
   tab = open_at(stage)
+  tab.scroll_by(css(".report"), 0.0, 600.0 - scrolled(tab))
   var chance = random.new(u64(Int(stage)))
   sliders = ["#knob-speed", "#knob-heading", "#knob-spin", "#knob-cottage"]
   for target in sliders[..] + ["#chart", ".next", "[aria-label='Increase spin']"] {
     box = tab.bounding_box(css(target))
-    for _ in 0..2 {
-      x = (0.05 + 0.9 * chance.float()) * box.width
-      expect_only_scrolling(tab, target, x, box.height / 2.0, edit chance)
-    }
+    x = (0.15 + 0.8 * chance.float()) * box.width
+    expect_only_scrolling(tab, target, x, box.height / 2.0, edit chance)
   }
 
   // These are the sliders' thumbs, which are 16 pixels wide.

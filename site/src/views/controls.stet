@@ -1,8 +1,11 @@
 // The throw's four numbers, for fine adjustment and for playing by keyboard.
+import browser
 import icons { Icon }
 import ../game
+import ../hand
 import ../rules/planet { sundial }
 import ../rules/throw { Throw, top_speed, top_spin }
+import ../swipe { can_scroll }
 import ../words/narration { heading_reading, speed_reading }
 import ./twist { Twist }
 
@@ -58,8 +61,45 @@ pub view Controls() {
 
 view Slider(knob: Knob) {
   live current = setting(game.throw, knob)
+  live is_held = hand.held == :slider(knob.name)
+
+  // The browser moves a slider as soon as it's pressed, and goes on until it's let go, even while
+  // the page scrolls or once the drag is canceled. So the hand decides whether those values count.
+  var is_pressed = false
+
+  // The value under a finger that may be scrolling, which is set if that turns out to be a tap.
+  var tapped: Int? = none
 
   fn set(to: Int) { game.aim(adjusted(game.throw, knob, to)) }
+
+  fn press(event: PointerEvent) {
+    @is_pressed = true
+    @tapped = none
+    _ = hand.grab(event, :slider(knob.name), may_scroll: can_scroll(event))
+  }
+
+  // A finger that lands while another is scrolling has no pointer events.
+  fn land(touch: TouchEvent) {
+    @is_pressed = true
+    hand.land(touch)
+  }
+
+  fn slide(to: Int) {
+    if not @is_pressed {
+      set(to)
+    } else if @is_held and not hand.aim(adjusted(game.throw, knob, to)) {
+      @tapped = to
+    }
+  }
+
+  fn lift(event: PointerEvent) {
+    if @is_held and @tapped is some(to) { set(to) }
+    _ = hand.release(event)
+    forget_press()
+  }
+
+  // A finger that scrolls has no pointerup, and nor has a button that's let go in another window.
+  fn forget_press() { @is_pressed = @is_held }
 
   <div class="knob">
     <label for="knob-{knob.name}">{knob.label}</label>
@@ -74,7 +114,15 @@ view Slider(knob: Knob) {
       max={knob.high}
       aria-valuetext={reading(game.throw, knob)}
       value={@current}
-      on.input={set(value)}
+      on.input={slide(value)}
+      on.pointerdown={press(event)}
+      on.pointermove={if hand.drag(event) { @tapped = none }}
+      on.pointerup={lift(event)}
+      on.pointercancel={hand.slip(event)}
+      on.touchend={forget_press()}
+      on.touchcancel={forget_press()}
+      on.keydown={if event.key != "Escape" { forget_press() }}
+      on.mount={element.on_touchstart(touch => land(touch), passive: false)}
     />
     <button class="ghost icon small" aria-label="Increase {knob.name}" on.click={set(@current + 1)}>
       <Icon name={icons.plus}/>

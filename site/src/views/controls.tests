@@ -59,3 +59,24 @@ test "Escape or a reload in mid-drag puts a slider back, and its keys still work
   tab.press_in("Spin", "right")
   expect tab.value("Spin") == "151"
 }
+
+test "a drag that ends at the value it began with isn't taken for a tap where it landed" {
+  tab = open_phone("encore.267.90.400.0")
+  (x, y) = along(tab, 0.9)
+  tab.finger_down(css(spin_slider), x, y)
+  tab.finger_move(css(spin_slider), x + 40.0, y)
+  tab.finger_up()
+  expect tab.value("Spin") == "400"
+}
+
+test "a finger that lands on a slider while the page is moving isn't a tap" {
+  tab = open_phone(mercury)
+  swipe(tab, "#sky", 100.0, 100.0, -500.0)
+  tab.finger_down(css("#sky"), 100.0, 100.0)
+  tab.finger_move(css("#sky"), 100.0, 50.0)
+  (x, y) = along(tab, 0.3)
+  tab.finger_down(css(spin_slider), x, y, finger: 2)
+  tab.finger_up(finger: 2)
+  tab.finger_up()
+  expect readings(tab) == as_tuned
+}

@@ -15,7 +15,7 @@ var camera = @framing
 
 fn draw(surface: Surface, seconds: F64) {
   // The camera holds still during a drag, or the arrow would slide out from under the pointer.
-  if not hand.is_holding { @camera.glide(@framing, seconds) }
+  if hand.held != :arrow { @camera.glide(@framing, seconds) }
   space = Space { surface, lens: @camera.lens(surface.size()) }
   space.draw_star()
   match game.outcome {
@@ -44,7 +44,7 @@ pub view OrbitView() {
       id="orbit"
       role="img"
       aria-label="The planet's path past its star"
-      on.pointerdown={_ = hand.grab(event)}
+      on.pointerdown={_ = hand.grab(event, :arrow)}
       on.pointermove={pull_arrow(event)}
       on.pointerup={if hand.release(event) { game.launch() }}
       on.pointercancel={hand.slip(event)}

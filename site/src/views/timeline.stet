@@ -10,6 +10,7 @@ import ../rules/calendar { date, last_tick, ticks_per_week }
 import ../rules/record { Sight }
 import ../rules/track { between }
 import ../rules/vector { Vector }
+import ../swipe { Swipe, can_scroll }
 import ../words/narration { about_marks, describe }
 
 pub view Timeline() {
@@ -66,6 +67,9 @@ view Chart() {
   // The pointer that's dragging time, if there is one.
   var scrubber: Int? = none
 
+  // Where that pointer landed, for as long as it may only be scrolling the page.
+  var landing: Vector? = none
+
   // A button that's let go in another window is never reported.
   task let_go_on_leaving {
     loop {
@@ -89,14 +93,14 @@ view Chart() {
     on.pointerdown={
       if event.button != 0 or (@scrubber is some(pointer) and pointer != event.id) { return }
       @scrubber = event.id
-
-      // A finger that lands here may only be scrolling the page.
-      if not event.touch { scrub(event) }
+      @landing = if can_scroll(event) { Vector(event.x, event.y) } else { none }
+      if @landing is none { scrub(event) }
     }
     on.pointermove={
-      if @scrubber == event.id and (not event.touch or event.dx.abs() > event.dy.abs()) {
-        scrub(event)
-      }
+      if @scrubber != event.id { return }
+      if @landing is some(at) and Swipe.of(Vector(event.x, event.y) - at) != :sideways { return }
+      @landing = none
+      scrub(event)
     }
     on.pointerup={
       if @scrubber != event.id { return }

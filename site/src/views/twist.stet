@@ -20,7 +20,7 @@ fn from_middle(event: PointerEvent) -> Vector? {
 }
 
 fn grab(event: PointerEvent) {
-  if not hand.grab(event) { return }
+  if not hand.grab(event, :close_up) { return }
 
   if is_on_cottage(Vector(event.x, event.y), Vector(event.width, event.height), game.pose) {
     @hold = :cottage
