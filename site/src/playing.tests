@@ -1,5 +1,10 @@
 // Steps that the page's tests share.
-import test_tabs { BrowserTab, TestColor, css, open_blank_tab, open_tab }
+import test_tabs { BrowserTab, TestColor, css, open_blank_tab, open_tab, wait }
+import ./draw/camera { Camera, arrow_tip }
+import ./rules/link { Link }
+import ./rules/path { path_of }
+import ./rules/throw { start }
+import ./rules/vector { Vector }
 
 pub fn open_page(address: Str = "/") -> BrowserTab {
   tab = open_tab(address)
@@ -24,6 +29,22 @@ pub fn swipe(tab: BrowserTab, target: Str, x: F64, y: F64, down: F64) {
   tab.finger_down(css(target), x, y)
   tab.finger_move(css(target), x, y + down)
   tab.finger_up()
+}
+
+// Pixels in the view from space.
+pub data Landmarks { star: Vector, planet: Vector, arrow_head: Vector }
+
+// This waits for the camera to settle on the link's throw.
+pub fn landmarks(tab: BrowserTab, code: Str) -> Landmarks {
+  wait(2s)
+  link = Link.parse(code) else panic("that's a sound link")
+  box = tab.bounding_box(css("#orbit"))
+  lens = Camera.framing(link.throw, path_of(link.throw)).lens(Vector(box.width, box.height))
+  Landmarks {
+    star: lens.origin,
+    planet: lens.to_screen(start),
+    arrow_head: lens.to_screen(arrow_tip(link.throw)),
+  }
 }
 
 pub fn set_throw(

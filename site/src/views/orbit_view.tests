@@ -1,5 +1,7 @@
 import test_tabs { BrowserTab, TestColor, css, wait }
-import ../playing { detail, headline, is_pink, open_page, readings, set_throw }
+import ../playing {
+  detail, headline, is_pink, landmarks, open_page, open_phone, readings, scrolled, set_throw, swipe,
+}
 
 with test_tabs
 
@@ -86,4 +88,28 @@ test "the orbit is pink where it's nearest the star, and the planet gets there i
   wait(500ms)
   (day_side, night_side) = (color_of(tab, -0.39, 0.0), color_of(tab, -0.442, 0.0))
   expect day_side.g > 140 and day_side.r < 130 and night_side.g < 70
+}
+
+const mercury = "encore.267.90.150.0"
+
+test "a swipe up from empty space only scrolls, in hand, in flight and at the verdict" {
+  tab = open_phone(mercury)
+  for (step, report) in [
+    ("", "Ready to throw"),
+    ("Throw", "Off it goes"),
+    ("Skip to the verdict", "Commission fulfilled"),
+  ] {
+    if step != "" { tab.tap(step) }
+    before = scrolled(tab)
+    swipe(tab, "#orbit", 60.0, tab.bounding_box(css("#orbit")).height - 60.0, -60.0)
+    expect readings(tab).starts_with("26.7 km/s | 90°") and headline(tab) == report
+    expect scrolled(tab) > before
+  }
+}
+
+test "a finger that pulls the arrow's head straight up throws the planet faster" {
+  tab = open_phone(mercury)
+  head = landmarks(tab, mercury).arrow_head
+  swipe(tab, "#orbit", head.x, head.y, -10.0)
+  expect (headline(tab), detail(tab)) == ("Off it goes", "Thrown at 31.1 km/s, heading 90°.")
 }
