@@ -1,14 +1,19 @@
 // Scrolling the page changes nothing in the game, wherever the finger lands and whenever.
 import random
 import test_tabs { BrowserTab, css }
-import ./playing { marks, open_phone, readings, scrolled, text_of }
+import ./rules/vector { Vector }
+import ./playing { landmarks, marks, open_phone, readings, scrolled, text_of }
 
 with test_tabs
 
 type Stage = in_hand | in_flight | at_verdict | lost
 
+fn code_for(stage: Stage) -> Str {
+  if stage == :lost { "encore.500.90.150.0" } else { "encore.267.90.150.0" }
+}
+
 fn open_at(stage: Stage) -> BrowserTab {
-  tab = open_phone(if stage == :lost { "encore.500.90.150.0" } else { "encore.267.90.150.0" })
+  tab = open_phone(code_for(stage))
   if stage != :in_hand { tab.tap("Throw") }
   if stage == :at_verdict { tab.tap("Skip to the verdict") }
   tab
@@ -53,5 +58,48 @@ test "a swipe from any control only scrolls" {
     box = tab.bounding_box(css(sliders[i]))
     x = 8.0 + fraction * (box.width - 16.0)
     expect_only_scrolling(tab, sliders[i], x, box.height / 2.0, edit chance)
+  }
+}
+
+test "so does a swipe from anywhere in space, but for the arrow while it's there" {
+  set_time_limit(120s)
+  stage = each(Stage.all)
+  tab = open_at(stage)
+  (seen, box) = (landmarks(tab, code_for(stage)), tab.bounding_box(css("#orbit")))
+  var chance = random.new(u64(Int(stage)))
+
+  // These arrows point straight up, and a fingertip is 40 pixels wide.
+  middle = (seen.planet + seen.arrow_head) / 2.0
+  var places: List<Vector> = [middle - Vector(42.0, 0.0), seen.planet + Vector(0.0, 42.0)]
+  if stage != :in_hand { places += [seen.planet, seen.arrow_head] }
+  while places.size < 8 {
+    place = Vector(40.0 + (box.width - 60.0) * chance.float(), box.height * chance.float())
+    if (place.x - middle.x).abs() > 42.0 { places.push(place) }
+  }
+
+  for place in places {
+    expect_only_scrolling(tab, "#orbit", place.x, place.y, edit chance)
+  }
+}
+
+test "a finger within a fingertip of the arrow or the planet aims any way, and nothing scrolls" {
+  set_time_limit(120s)
+  code = each("encore.267.90.150.0", "encore.300.200.150.0", "encore.0.0.150.0")
+  (tab, canvas) = (open_phone(code), css("#orbit"))
+  tab.scroll_by(canvas, 0.0, 100.0)
+  (before, scrolled_before) = (state(tab), scrolled(tab))
+  var chance = random.new(0)
+  for pull in [Vector(0.0, -50.0), Vector(0.0, 50.0), Vector(-50.0, 0.0)] {
+    for along in [0.0, 0.5, 1.0] {
+      seen = landmarks(tab, code)
+      at = seen.planet
+        + (seen.arrow_head - seen.planet) * along
+        + Vector.polar(30.0, 6.3 * chance.float())
+      tab.finger_down(canvas, at.x, at.y)
+      tab.finger_move(canvas, at.x + pull.x, at.y + pull.y)
+      expect state(tab) != before and scrolled(tab) == scrolled_before
+      tab.cancel_touch()
+      expect state(tab) == before
+    }
   }
 }
