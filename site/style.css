@@ -80,7 +80,7 @@ canvas { display: block; width: 100%; user-select: none; }
   pointer-events: none;
 }
 
-#orbit { cursor: crosshair; touch-action: none; }
+#orbit { cursor: crosshair; touch-action: pan-y; }
 
 /* It hangs below the captions. The sky's sun decides its side and its width. */
 .spyglass { position: absolute; top: calc(14px + 1.2rem); left: 0; }

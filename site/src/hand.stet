@@ -79,8 +79,12 @@ pub fn release(event: PointerEvent) -> Bool {
 // This comes just after a finger's `grab`. The page may be moving already, under another finger or
 // by gliding on after a swipe. A touch that stops a glide is one that can't be canceled.
 pub fn land(touch: TouchEvent) {
-  if @grip?.stage == :may_scroll and (touch.touches.size > 1 or not touch.cancelable) {
-    @grip = none
+  stage = @grip?.stage else return
+  match stage {
+    :may_scroll => if touch.touches.size > 1 or not touch.cancelable { @grip = none }
+    // This finger has hold of something, so it mustn't scroll, whichever way it goes.
+    :pressed => if touch.cancelable { touch.prevent_default() } else { @grip = none }
+    :dragging => {}
   }
 }
 

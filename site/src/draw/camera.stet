@@ -39,3 +39,12 @@ pub fn Camera.lens(self, size: Vector) -> Lens {
 
 pub fn Lens.to_screen(self, point: Vector) -> Vector { @origin + point.flipped() * @scale }
 pub fn Lens.to_space(self, pixel: Vector) -> Vector { (pixel - @origin).flipped() / @scale }
+
+// In pixels, to the nearest point from the planet's middle to the arrow's tip.
+pub fn Lens.distance_to_arrow(self, throw: Throw, pixel: Vector) -> F64 {
+  offset = @to_space(pixel) - start
+  heading = F64(throw.heading).to_radians()
+  along = offset.length() * (offset.angle() - heading).cos()
+  nearest = Vector.polar(along.clamp(0.0, (arrow_tip(throw) - start).length()), heading)
+  (offset - nearest).length() * @scale
+}

@@ -8,7 +8,11 @@ import ../rules/calendar { date }
 import ../rules/pose { seconds_to_lose }
 import ../rules/throw { start }
 import ../rules/vector { Vector }
+import ../swipe { can_scroll }
 import ../draw/frames { animate }
+
+// A fingertip's width, in pixels.
+const fingertip = 40.0
 
 live framing = Camera.framing(game.throw, game.path)
 var camera = @framing
@@ -31,6 +35,13 @@ fn draw(surface: Surface, seconds: F64) {
   }
 }
 
+fn grab(event: PointerEvent) {
+  lens = @camera.lens(Vector(event.width, event.height))
+  is_on_arrow =
+    game.is_aiming and lens.distance_to_arrow(game.throw, Vector(event.x, event.y)) <= fingertip
+  _ = hand.grab(event, :arrow, may_scroll: can_scroll(event) and not is_on_arrow)
+}
+
 fn pull_arrow(event: PointerEvent) {
   if not hand.drag(event) { return }
 
@@ -44,11 +55,14 @@ pub view OrbitView() {
       id="orbit"
       role="img"
       aria-label="The planet's path past its star"
-      on.pointerdown={_ = hand.grab(event, :arrow)}
+      on.pointerdown={grab(event)}
       on.pointermove={pull_arrow(event)}
       on.pointerup={if hand.release(event) { game.launch() }}
       on.pointercancel={hand.slip(event)}
-      on.mount={await animate(element, (surface, seconds) => draw(surface, seconds))}
+      on.mount={
+        element.on_touchstart(touch => hand.land(touch), passive: false)
+        await animate(element, (surface, seconds) => draw(surface, seconds))
+      }
     ></canvas>
     if game.is_aiming { <p class="tip">"Drag the arrow, and let go to throw"</p> }
     <figcaption>
