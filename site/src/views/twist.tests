@@ -1,17 +1,22 @@
 import test_tabs { BrowserTab, css, wait }
-import ../playing { color_in, headline, open_page, readings, set_throw }
+import ../playing {
+  color_in, headline, marks, open_page, open_verdict, readings, set_throw, throw_and_skip,
+}
 
 with test_tabs
 
 // `reach` is the distance from the middle, as a fraction of the width.
-fn drag_round(tab: BrowserTab, reach: F64, degrees: [Int]) {
+fn hold_round(tab: BrowserTab, reach: F64, degrees: [Int]) {
   width = tab.bounding_box(css("#dial")).width
   for i, angle in degrees {
     at = (Vector(0.5, 0.5) + Vector.polar(reach, F64(angle).to_radians()).flipped()) * width
     tab.point_at(css("#dial"), at.x, at.y)
     if i == 0 { tab.pointer_down() }
   }
+}
 
+fn drag_round(tab: BrowserTab, reach: F64, degrees: [Int]) {
+  hold_round(tab, reach, degrees)
   tab.pointer_up()
 }
 
@@ -71,4 +76,41 @@ test "the cottage is drawn where it's set, and the arrow winds from there the wa
   expect (roof.r, roof.g, roof.b) == (226, 96, 74)
   expect color_in(tab, "#dial", 0.255, 0.255).a > 150
   expect color_in(tab, "#dial", 0.745, 0.255).a < 50
+}
+
+const opening = "double_sunrise.300.62.215.97"
+
+fn starting_at(time: Str) -> Text { "30.0 km/s | 62° | 2.15 turns a year | starts at {time}" }
+
+// The cottage starts at 97°, and turns 774° a year. So it's at 259° in the end, and at 178° half
+// way through year 2.
+test "after a flight, a nudge to the cottage moves its start by just that much" {
+  set_time_limit(120s)
+  (weeks_back, shown) = each((0, 259), (78, 178))
+  tab = open_verdict(opening, 1366, 768)
+  for _ in 0..weeks_back { tab.press_in("Time", "left") }
+  drag_round(tab, 0.23, [shown, shown - 8])
+  expect readings(tab) == starting_at("05:56")
+}
+
+test "the verdict's advice can be followed in the close-up, and Escape takes that back" {
+  tab = open_verdict(opening, 1366, 768)
+  hold_round(tab, 0.23, [259, 240, 213])
+  tab.press("escape")
+  tab.pointer_up()
+  expect (readings(tab), headline(tab)) == (starting_at("06:28"), "Ready to throw")
+
+  throw_and_skip(tab)
+  drag_round(tab, 0.23, [259, 240, 213])
+  expect readings(tab) == starting_at("03:24")
+  throw_and_skip(tab)
+  expect headline(tab) == "Commission fulfilled"
+  expect marks(tab) == ["Year 1, week 37", "Year 1, week 43", "Year 1, week 51"]
+}
+
+test "a cottage that's held by its edge doesn't jump to the pointer" {
+  tab = open_page()
+  tab.resize(1366, 768)
+  drag_round(tab, 0.23, [117, 109])
+  expect readings(tab) == starting_at("05:56")
 }
