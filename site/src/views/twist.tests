@@ -1,15 +1,21 @@
+import random
 import test_tabs { BrowserTab, css, wait }
 import ../playing {
   color_in, headline, marks, open_page, open_verdict, readings, set_throw, throw_and_skip,
 }
+import ../rules/observe { outcome_of }
+import ../rules/throw { first_throw }
 
 with test_tabs
+
+// `place` is from the middle, in fractions of the width, with y pointing up.
+fn pixel_at(place: Vector, width: F64) -> Vector { (Vector(0.5, 0.5) + place.flipped()) * width }
 
 // `reach` is the distance from the middle, as a fraction of the width.
 fn hold_round(tab: BrowserTab, reach: F64, degrees: [Int]) {
   width = tab.bounding_box(css("#dial")).width
   for i, angle in degrees {
-    at = (Vector(0.5, 0.5) + Vector.polar(reach, F64(angle).to_radians()).flipped()) * width
+    at = pixel_at(Vector.polar(reach, F64(angle).to_radians()), width)
     tab.point_at(css("#dial"), at.x, at.y)
     if i == 0 { tab.pointer_down() }
   }
@@ -113,4 +119,57 @@ test "a cottage that's held by its edge doesn't jump to the pointer" {
   tab.resize(1366, 768)
   drag_round(tab, 0.23, [117, 109])
   expect readings(tab) == starting_at("05:56")
+}
+
+type Stage = in_hand | playing | paused | at_verdict | lost
+
+// Sets up the opening throw afresh, and returns the angle at which the close-up shows its cottage.
+fn show_cottage(tab: BrowserTab, stage: Stage, edit chance: random.Rng) -> F64 {
+  set_throw(tab, speed: if stage == :lost { 500 } else { 300 }, heading: 62, spin: 215, cottage: 97)
+  match stage {
+    :in_hand => 97.0
+    :at_verdict => {
+      throw_and_skip(tab)
+      259.0
+    }
+    :lost => {
+      tab.click("Throw")
+      wait(3s)
+      97.0 + 2.15.to_degrees()
+    }
+    :playing | :paused => {
+      :seen(planet, record) = outcome_of(first_throw) else panic("it stays in orbit")
+      row = chance.below(record.events.size)
+      throw_and_skip(tab)
+      tab.click(css(".diary li:nth-child({row + 1}) button"))
+      if stage == :playing { tab.click("Play") }
+      planet.facing(record.events[row].at).to_degrees()
+    }
+  }
+}
+
+// The cottage's middle is 0.228 of the width from the close-up's, and it reaches 0.12 from there.
+test "the start moves by the angle dragged, whenever and wherever the cottage is held" {
+  set_time_limit(120s)
+  (stage, tab, dial) = (each(Stage.all), open_page(), css("#dial"))
+  tab.resize(390, 1700)
+  width = tab.bounding_box(dial).width
+  var chance = random.new(u64(Int(stage)))
+  for degrees in [-2, 5, chance.below(360) - 180] {
+    shown = show_cottage(tab, stage, edit chance).to_radians()
+    held = Vector.polar(0.228, shown) + Vector.polar(0.12 * chance.float(), tau * chance.float())
+    let_go = Vector.polar(held.length(), held.angle() + F64(degrees).to_radians())
+    (from, to) = (pixel_at(held, width), pixel_at(let_go, width))
+    tab.finger_down(dial, from.x, from.y)
+    wait(500ms)
+    tab.finger_move(dial, to.x, to.y)
+    tab.finger_up()
+    expect (tab.value("Cottage"), tab.value("Spin")) == ("{(97 + degrees).floor_mod(360)}", "215")
+  }
+}
+
+test "a click on the cottage leaves the verdict alone" {
+  tab = open_verdict(opening)
+  drag_round(tab, 0.23, [259, 259])
+  expect (readings(tab), headline(tab)) == (starting_at("06:28"), "Not the day that was ordered")
 }
