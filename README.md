@@ -49,6 +49,7 @@ The brief left these open:
 - A swipe up or down from a slider or the strips only scrolls, and a flight or a verdict carries on. A tap sets them, and so does a finger once it has gone 16 pixels sideways. A pen counts as a finger.
 - In the view from space, a finger that starts within a fingertip of the arrow or the planet in hand aims in any direction. That's 40 pixels from the line between the planet's middle and the arrow's tip. Anywhere else there, or once the planet has been thrown, a swipe up or down only scrolls, and a sideways drag aims. The mouse aims from anywhere.
 - A finger doesn't set a slider or aim if it lands to stop the page from gliding. Nor does one that lands while another is down, unless it's on the arrow.
+- Dragging the cottage through an angle moves its start by that angle, to the nearest degree, whenever and by whatever part it's held. The first degree calls the planet back, and the close-up then shows the cottage at its start.
 - The close-up is turned in every direction, so the page can't be scrolled from it.
 
 ## The report

@@ -42,6 +42,8 @@ pub fn grab(event: PointerEvent, handle: Handle, may_scroll: Bool = false) -> Bo
   true
 }
 
+pub fn is_held_by(event: PointerEvent) -> Bool { grip_of(event) is not none }
+
 // Returns whether this move is part of a drag.
 pub fn drag(event: PointerEvent) -> Bool {
   before = grip_of(event) else return false
@@ -90,7 +92,7 @@ pub fn land(touch: TouchEvent) {
 
 // The browser has taken this pointer away.
 pub fn slip(event: PointerEvent) {
-  if grip_of(event) is not none { cancel() }
+  if is_held_by(event) { cancel() }
 }
 
 pub fn cancel() {

@@ -8,10 +8,11 @@ import ../hand
 import ../rules/throw { Throw, degrees_of, top_spin }
 import ../rules/vector { Vector }
 
+// `lead` is the angle from the pointer to the cottage's start, which stays the same through a drag.
 // `wound` is the spin before it's rounded, so that many small moves add up.
-type Hold = cottage | spin(wound: F64, last: Vector?)
+type Hold = cottage(lead: F64) | spin(wound: F64, last: Vector?)
 
-var hold = Hold.cottage
+var hold = Hold.cottage(0.0)
 
 // This is none at the very middle, where the smallest move would swing the angle wildly.
 fn from_middle(event: PointerEvent) -> Vector? {
@@ -22,19 +23,27 @@ fn from_middle(event: PointerEvent) -> Vector? {
 fn grab(event: PointerEvent) {
   if not hand.grab(event, :close_up) { return }
 
-  if is_on_cottage(Vector(event.x, event.y), Vector(event.width, event.height), game.pose) {
-    @hold = :cottage
+  if is_on_cottage(Vector(event.x, event.y), Vector(event.width, event.height), game.pose)
+      and from_middle(event) is some(offset) {
+    @hold = :cottage(F64(game.throw.cottage).to_radians() - offset.angle())
   } else {
     @hold = :spin(F64(game.throw.spin), from_middle(event))
   }
 }
 
 fn twist(event: PointerEvent) {
-  if not hand.drag(event) { return }
+  if not hand.is_held_by(event) { return }
 
+  is_drag = hand.drag(event)
   match (@hold, from_middle(event)) {
-    (:cottage, some(offset)) => game.aim(Throw { ..game.throw, cottage: degrees_of(offset) })
-    (:cottage, none) => {}
+    (:cottage(lead), some(offset)) => {
+      moved = Throw { ..game.throw, cottage: degrees_of(Vector.polar(1.0, offset.angle() + lead)) }
+
+      // A degree is less than a pixel here, so even the shortest move counts.
+      if moved != game.throw { _ = hand.aim(moved) }
+    }
+    (:cottage(_), none) => {}
+    _ if not is_drag => {}
     (:spin(wound, some(last)), some(offset)) => {
       turned = (offset.angle() - last.angle() + pi).floor_mod(tau) - pi
       spin = (wound + 100.0 * turned / tau).clamp(-F64(top_spin), F64(top_spin))
