@@ -55,6 +55,7 @@ The brief left these open:
 ## The report
 
 - A throw opens with "Off it goes", and its speed and heading as the sliders give them. After that the report gives the latest event, until the verdict.
+- However the planet is thrown, the page scrolls just enough to bring the report's words wholly into sight. It doesn't scroll if they're in sight already, nor during a drag, nor for later lines or the verdict.
 - A throw that escapes or hits the star is still reported at once, so it has no "Off it goes". Its report ends with its speed and heading instead.
 - While time plays, each line stays for at least a second of the player's clock, in fast forward too. Then the report moves on to the latest event, and drops those in between. Two events that read the same are one line.
 - The verdict doesn't wait, and nor does calling the planet back or tuning it. Pausing or moving time by hand at once gives the latest event at that moment, or the opening line if there's none. If Play follows, that line keeps what's left of its second.

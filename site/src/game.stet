@@ -26,6 +26,9 @@ pub var is_fast = false
 // Whether the throw that's being watched is the one that earned the fee.
 pub var has_earned = false
 
+// A throw can follow another with no aiming in between, so this is how to notice each one.
+pub var throws_made = 0
+
 const ledger_key = "ledger"
 
 live saved =
@@ -62,6 +65,7 @@ pub fn choose(chosen: Commission) { @round.choose(chosen) }
 
 pub fn launch() {
   @has_earned = false
+  @throws_made += 1
   @round.launch(Clock.monotonic())
 }
 

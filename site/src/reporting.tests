@@ -76,6 +76,7 @@ test "however it's thrown, the page scrolls just enough to show the report's wor
   tab = open_verdict(mercury, width, height)
   for way in Way.all {
     for down in [0.0, 500.0, 2000.0] {
+      tab.type("Speed", "300")
       tab.type("Speed", if down == 0.0 { "500" } else { "267" })
       moved = throw_from(tab, way, down)
       (top, bottom) = words(tab)

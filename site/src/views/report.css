@@ -7,7 +7,8 @@
   padding-block: 4px;
 }
 
-.report p { flex: 1; margin: 0; }
+/* The page scrolls by whole pixels. This margin rounds that up, so that no sliver is left hidden. */
+.report p { flex: 1; margin: 0; scroll-margin-block: 0.49px; }
 .report strong { display: block; font: 500 1.25rem / 1.25 var(--font-heading); }
 .report span { display: block; color: var(--mist); font-size: 0.875rem; line-height: 1.3; }
 
@@ -30,6 +31,7 @@
 
 @media (width < 46rem) {
   .report { flex-direction: column; align-items: stretch; min-height: 9.8rem; padding-block: 10px; }
+  .report p { flex: none; margin-bottom: auto; }
   .report .row { --gap: 6px; flex-wrap: nowrap; }
   .report button { padding-inline: 10px; }
   .next { flex: 1; min-width: 0; padding-block: 0; line-height: 1.1; white-space: normal; }

@@ -1,5 +1,6 @@
 // The bar under the split view, which says how the throw is going and offers the next step.
 import ../game
+import ../hand
 import ../rules/calendar { date, last_tick }
 import ../words/narration
 import ../words/orders { order_for }
@@ -90,9 +91,19 @@ fn show_evidence() {
   Window.scroll_into_view("sky")
 }
 
+task reveal_throw {
+  restart on game.throws_made
+
+  await until hand.held is none
+  await next_draw()
+  if not game.is_aiming { Window.scroll_into_view("report-words") }
+}
+
 pub view Report() {
   <section class="report panel tone-{@message.tone.name}" aria-label="Report">
-    <p role="status"><strong>{@message.headline}</strong> <span>{@message.detail}</span></p>
+    <p id="report-words" role="status">
+      <strong>{@message.headline}</strong> <span>{@message.detail}</span>
+    </p>
     <div class="row">
       if @next_step is :skip | :move_on {
         <button class="ghost" on.click={take_step(:aim_again)}>{Step.aim_again.label}</button>
