@@ -56,6 +56,21 @@ test "an encore that set twice too slowly is told how slowly" {
     == "There was a double sunrise, but that day's two sunsets were 26.9 weeks apart. The limit is 26.0 weeks."
 }
 
+test "an encore whose sun is still up in the end isn't told how that day ended" {
+  (code, year, weeks) =
+    each(("encore.270.90.125.315", 2, [14, 27, 39]), ("encore.300.62.215.294", 3, [39, 41, 52]))
+  tab = open_verdict(code)
+  expect detail(tab) == "There was a double sunrise, but the three years ended before that day did."
+  expect marks(tab) == weeks.map(week => "Year {year}, week {week}")
+}
+
+// The last of these has a later double sunrise, which no sunset follows.
+test "an encore whose marked day ended in one sunset is told so" {
+  code = each("encore.300.62.215.51", "encore.350.96.195.129", "encore.233.52.201.119")
+  expect reason_for_miss(code)
+    == "There was a double sunrise, but that day didn't end in a double sunset."
+}
+
 test "the cottage's slider stays put when it clears the longest reason" {
   tab = open_page("/?throw=double_sunrise.300.62.135.0")
   for width in [320, 360, 400, 736, 780, 1088, 1100] {
