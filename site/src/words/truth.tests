@@ -54,18 +54,24 @@ fn time_to_repeat(seen: [Event]) -> Int? {
 }
 
 fn truths_about_encores(events: [Event]) -> List<Text> {
-  var evenings = List<Int?>()
+  // The crossings that come after each double sunrise.
+  var evenings = List<List<Event>>()
   seen = events.filter(event => event.is_crossing())
   for i, dawn in seen {
     if dawn.is_sunrise()
         and time_to_repeat(seen[i..]) is some(morning)
         and morning <= 26 * ticks_per_week {
-      evenings.push(time_to_repeat(seen[i + 3..]))
+      evenings.push(seen[i + 3..])
     }
   }
 
-  gaps = evenings.filter_map(evening => evening)
-  if gaps.is_empty() and not evenings.is_empty() {
+  gaps = evenings.filter_map(evening => time_to_repeat(evening))
+  if gaps.is_empty() and evenings.first() is some(marked) {
+    // Nothing can be said of how a day ended until it has had a sunset.
+    if not marked.any(event => event.is_sunset()) {
+      return ["There was a double sunrise, but the three years ended before that day did."]
+    }
+
     return ["There was a double sunrise, but that day didn't end in a double sunset."]
   }
 
