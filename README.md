@@ -23,6 +23,7 @@ The cottage watches for three years, and then you get the verdict, which you can
 - Pink marks where the sun goes against its drift over the whole year, and what the page says about it agrees with where it's drawn. From one turn a year upward, it's where the planet hurries. Below that it's where the planet is slow, and the forecast says so.
 - A sunrise is undone when the next sunset is on the same horizon. If the sun turned back but never rose twice running on one horizon, a missed double sunrise gets the date of the first undone sunrise and what came next, or is told that there was none. So does an encore with no double sunrise.
 - Only those reasons come with advice. It's to move the cottage if any of its 360 places would give a double sunrise with the same speed, heading and spin, and otherwise to change the spin or the orbit.
+- If no sunset follows an encore's marked double sunrise, it's told that the three years ended before that day did, and not how the day ended.
 - A letter's hint is general, and doesn't depend on the throw.
 - A reload brings back the commission and the throw as they were last set, with the planet in hand. It never pays for a flight whose verdict wasn't reached.
 - A drag that's canceled, or cut short by a reload, puts the settings back, on a slider too. If it had called the planet back, the planet stays in hand.

@@ -4,7 +4,7 @@ import ../rules/calendar { date, weeks }
 import ../rules/commissions { Commission, lingering_percent }
 import ../rules/cottage_search { place_for_double_sunrise }
 import ../rules/evidence { Miss, miss_of, noon_percent }
-import ../rules/findings { dawns_by_year, double_within }
+import ../rules/findings { crossings, dawns_by_year, double_within }
 import ../rules/record { Event }
 import ../rules/throw { Throw }
 
@@ -19,7 +19,7 @@ pub fn shortfall(commission: Commission, events: [Event], throw: Throw) -> Text 
     :never_undid => "The sun turned back, but never undid a sunrise. {advice_for(throw)}"
     :slow_sunsets =>
       "There was a double sunrise, but that day's two sunsets were {about_gap(marks[3..])}"
-    :no_double_sunset => "There was a double sunrise, but that day didn't end in a double sunset."
+    :no_double_sunset => "There was a double sunrise, but {about_day_ending(marks[2], events)}."
     :yearly_counts => about_dawns(marks)
     :eastern_dawn => "The sun rose in the east in {date(marks[0].at)}."
     :stood_overhead => "The sun stood overhead in {date(marks[0].at)}."
@@ -45,6 +45,11 @@ fn about_sinking_back(dawn: Event, events: [Event]) -> Text {
   }
 
   "The sun rose in {date(dawn.at)} and sank back, but {sequel}."
+}
+
+fn about_day_ending(dawn: Event, events: [Event]) -> Str {
+  if crossings(events).last() == dawn { return "the three years ended before that day did" }
+  "that day didn't end in a double sunset"
 }
 
 fn advice_for(throw: Throw) -> Str {
