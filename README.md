@@ -35,13 +35,16 @@ The brief left these open:
 - A year is one orbit, of 52 weeks, and spin is set in turns a year. The cottage is on the equator, and the planet has no tilt. East is counterclockwise from the cottage, whichever way it spins.
 - The sun rises or sets when its center crosses the horizon. It's noon while it's within 15° of overhead.
 - A sun that starts exactly on the horizon is up at 06:00 and down at 18:00. So `endless_day.300.90.110.90` never sees a sunrise, though its mirror image, `endless_day.300.270.-110.270`, wins.
+- A sun that only touches 06:00, 11:00, 13:00 or 18:00 as it turns can count as crossing it. So `three_noons.300.150.50.195` wins.
 - A planet has escaped once it's four times as far away as it started, even if it would have fallen back in the end, as a sideways throw from 38.0 to 42.4 km/s would. The star's radius is a tenth of that starting distance.
 - A double sunrise or sunset has to fit in 26 weeks. If they're all slower, the reason says how long the quickest took.
 - Noons count only in a day that runs from a sunrise to a sunset. If one that the watch cut short had more, a missed "Three noons" says so.
 - A throw is judged for the commission that's chosen. Changing either one before the verdict calls the planet back, unpaid.
+- "Watch your winning throw" replaces the four settings.
 - A saved award that's damaged or repeated is left out, the rest are kept, and the player is told. The next win sets the old text aside, under the key `ledger.replaced`, or `ledger.unread` if it wasn't a list of awards at all.
 - An award that can be read is trusted, even if it was written by hand. It's never judged again.
 - If a win can't be saved, the player is told, and the next verdict tries again. But a tab whose save failed never overwrites another tab's win. If another has saved meanwhile, this one saves nothing more until it's reloaded, which loses its unsaved wins.
+- A win can be lost if the browser is killed just after it, or if two windows win at the same instant.
 - The pictures aren't to scale. The planet is far too large, a nearer sun rides a smaller arch, and time slows down near the star. None of that touches the record.
 
 ## Dragging and scrolling
@@ -56,7 +59,7 @@ The brief left these open:
 ## The report
 
 - A throw opens with "Off it goes", and its speed and heading as the sliders give them. After that the report gives the latest event, until the verdict.
-- However the planet is thrown, the page scrolls just enough to bring the report's words wholly into sight. It doesn't scroll if they're in sight already, nor during a drag, nor for later lines or the verdict.
+- However the planet is thrown, the page scrolls just enough to bring the report's words wholly into sight. It doesn't scroll if they're in sight already, nor during a drag, nor for later lines or the verdict. So on a phone a verdict can run off the foot of the screen, as it's longer than the opening line, and a first win adds a button to the letter above it.
 - A throw that escapes or hits the star is still reported at once, so it has no "Off it goes". Its report ends with its speed and heading instead.
 - While time plays, each line stays for at least a second of the player's clock, in fast forward too. Then the report moves on to the latest event, and drops those in between. Two events that read the same are one line.
 - The verdict doesn't wait, and nor does calling the planet back or tuning it. Pausing or moving time by hand at once gives the latest event at that moment, or the opening line if there's none. If Play follows, that line keeps what's left of its second.
@@ -149,9 +152,11 @@ That a tab keeps its latest commission and throw, and brings them back in hand a
 
 No proof says what the page shows. Its reports of a loss or a verdict, its marks and scrolling, its figures and pictures, that those agree with the record about day and night and with the forecast about the pink, interrupted drags, and copying and opening a link are only tested.
 
+So are the rules for dragging and scrolling, and that a throw's report comes into sight. Swipes are tried from the sliders, the strips and the view from space at each stage of a throw, under Chromium's emulated touch. A touch that stops a glide has only been tried by hand there. No real phone or pen has been tried.
+
 ## The code
 
-In site/src, rules/ has the physics, the record, the judge, a verdict's evidence, the search for a better cottage, the round that's being played, the report's line and the ledger, with no page in them. terms.stet and faithful.stet there say what the judge and the record are proved against. words/ has what the page says, draw/ paints the canvases, and views/ has the markup. game.stet and hand.stet hold the state, tuning.stet opens a link and keeps the throw for a reload, and app.stet has the claims about when the page pays.
+In site/src, rules/ has the physics, the record, the judge, a verdict's evidence, the search for a better cottage, the round that's being played, the report's line and the ledger, with no page in them. terms.stet and faithful.stet there say what the judge and the record are proved against. words/ has what the page says, draw/ paints the canvases, and views/ has the markup. game.stet and hand.stet hold the state, swipe.stet tells a scroll from a sideways drag, tuning.stet opens a link and keeps the throw for a reload, and app.stet has the claims about when the page pays.
 
 The page uses Stet's look, icons, tabs, dialog, toasts and tooltips. It leaves out three parts that might have fitted:
 

@@ -50,6 +50,10 @@ test "noons in a day that the watch cut short aren't denied" {
     == "The best whole day had 0 noons. One that had more was cut short by the start or the end of the three years."
 }
 
+test "a sun that only touches the edge of noon as it turns can count as crossing it" {
+  expect headline(open_verdict("three_noons.300.150.50.195")) == "Commission fulfilled"
+}
+
 // In Year 3 this sun sets in week 2, rises in week 17 and sets in week 29, all in the west.
 test "an encore that set twice too slowly is told how slowly" {
   expect reason_for_miss("encore.214.121.165.145")
