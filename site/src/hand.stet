@@ -46,36 +46,36 @@ pub fn is_held_by(event: PointerEvent) -> Bool { grip_of(event) is not none }
 
 // Returns whether this move is part of a drag.
 pub fn drag(event: PointerEvent) -> Bool {
-  before = grip_of(event) else return false
-  travel = Vector(event.x, event.y) - before.pressed_at
-  stage: Stage = match (before.stage, Swipe.of(travel)) {
+  current = grip_of(event) else return false
+  travel = Vector(event.x, event.y) - current.pressed_at
+  stage: Stage = match (current.stage, Swipe.of(travel)) {
     (:may_scroll, :up_or_down) => {
       @grip = none
       return false
     }
     (:may_scroll, :sideways) => :dragging
     (:pressed, _) if travel.length() >= least_drag => :dragging
-    else => before.stage
+    else => current.stage
   }
 
-  @grip = Grip { ..before, stage }
+  @grip = Grip { ..current, stage }
   stage == :dragging
 }
 
 // Changes the throw as part of a drag, however short. Returns false if there can't be one yet.
 pub fn aim(changed: Throw) -> Bool {
-  before = @grip else return false
-  if before.stage == :may_scroll { return false }
-  @grip = Grip { ..before, stage: :dragging }
+  current = @grip else return false
+  if current.stage == :may_scroll { return false }
+  @grip = Grip { ..current, stage: :dragging }
   game.aim(changed)
   true
 }
 
 // Returns whether this completes a drag.
 pub fn release(event: PointerEvent) -> Bool {
-  last = grip_of(event) else return false
+  current = grip_of(event) else return false
   @grip = none
-  last.stage == :dragging
+  current.stage == :dragging
 }
 
 // This comes just after a finger's `grab`. The page may be moving already, under another finger or
