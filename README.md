@@ -55,11 +55,12 @@ The brief left these open:
 - A finger doesn't set a slider or aim if it lands to stop the page from gliding. Nor does one that lands while another is down, unless it's on the arrow.
 - Dragging the cottage through an angle moves its start by that angle, to the nearest degree, whenever and by whatever part it's held. The first degree calls the planet back, and the close-up then shows the cottage at its start.
 - The close-up is turned in every direction, so the page can't be scrolled from it.
+- A tap on the strips moves time, even if it was only meant to stop the page from gliding.
 
 ## The report
 
 - A throw opens with "Off it goes", and its speed and heading as the sliders give them. After that the report gives the latest event, until the verdict.
-- However the planet is thrown, the page scrolls just enough to bring the report's words wholly into sight. It doesn't scroll if they're in sight already, nor during a drag, nor for later lines or the verdict. So on a phone a verdict can run off the foot of the screen, as it's longer than the opening line, and a first win adds a button to the letter above it.
+- However the planet is thrown, the page scrolls just enough to bring the report's words wholly into sight. It doesn't scroll if they're in sight already, nor during a drag, nor for later lines or the verdict. So on a phone a verdict can be below the screen, as it's longer than the opening line. A first win's can be wholly below it, since that adds a button to the letter above.
 - A throw that escapes or hits the star is still reported at once, so it has no "Off it goes". Its report ends with its speed and heading instead.
 - While time plays, each line stays for at least a second of the player's clock, in fast forward too. Then the report moves on to the latest event, and drops those in between. Two events that read the same are one line.
 - The verdict doesn't wait, and nor does calling the planet back or tuning it. Pausing or moving time by hand at once gives the latest event at that moment, or the opening line if there's none. If Play follows, that line keeps what's left of its second.
