@@ -1,6 +1,7 @@
 // What the report says between a throw and its verdict, and when.
 import test_tabs { BrowserTab, css, role, wait }
 import ./playing { detail, headline, open_page, text_of }
+import ./rules/throws { mercury, opening }
 
 with test_tabs
 
@@ -47,21 +48,20 @@ test "a lost planet is still reported at once, and is given its speed and headin
 }
 
 test "a winning throw opens with its own speed and heading, and not with the last that was set" {
-  tab = open_thrown("encore.267.90.150.0")
+  tab = open_thrown(mercury)
   tab.click("Skip to the verdict")
   tab.type("Speed", "310")
   tab.click("Watch your winning throw")
   expect line(tab) == "Off it goes: Thrown at 26.7 km/s, heading 90°."
 }
 
-const opening_throw = "double_sunrise.300.62.215.97"
 const busy_throw = "western_dawn.200.62.-400.97"
 const busy_opening = "Off it goes: Thrown at 20.0 km/s, heading 62°."
 
 fn listed(tab: BrowserTab) -> List<Text> { tab.texts(css(".diary li")) }
 
 test "a line gets its second, and those that came meanwhile are dropped" {
-  tab = open_thrown(opening_throw, frame_rate: 20)
+  tab = open_thrown(opening, frame_rate: 20)
   always(
     () => line(tab) != "Noon ends: Year 1, week 10",
     () => {
@@ -116,7 +116,7 @@ test "to the very end, a line lasts a second, and is the list's latest when it a
 }
 
 test "pausing and moving time by hand don't wait" {
-  tab = open_thrown(opening_throw, frame_rate: 20)
+  tab = open_thrown(opening, frame_rate: 20)
   wait(1500ms)
   tab.click("Pause")
   expect line(tab) == "Noon ends: Year 1, week 10"
@@ -131,7 +131,7 @@ test "pausing and moving time by hand don't wait" {
 // This noon ends less than half a second after it begins.
 test "after a pause, a line keeps only what's left of its second" {
   (paused_for, expected) = each((0ms, "Noon begins"), (750ms, "Noon ends"))
-  tab = open_thrown(opening_throw, frame_rate: 20)
+  tab = open_thrown(opening, frame_rate: 20)
   wait(3s)
   tab.click("Noon begins Year 1, week 7")
   wait(paused_for)
@@ -141,7 +141,7 @@ test "after a pause, a line keeps only what's left of its second" {
 }
 
 test "the verdict doesn't wait, and no line that was waiting replaces it" {
-  tab = open_thrown("encore.267.90.150.0")
+  tab = open_thrown(mercury)
   wait(500ms)
   tab.click("Skip to the verdict")
   always(

@@ -1,9 +1,9 @@
 // Steps that the page's tests share.
 import test_tabs { BrowserTab, TestColor, css, open_blank_tab, open_tab, wait }
 import ./draw/camera { Camera, arrow_tip }
-import ./rules/link { Link }
 import ./rules/path { path_of }
 import ./rules/throw { start }
+import ./rules/throws { link_of }
 import ./rules/vector { Vector }
 
 pub fn open_page(address: Str = "/") -> BrowserTab {
@@ -37,7 +37,7 @@ pub data Landmarks { star: Vector, planet: Vector, arrow_head: Vector }
 // This waits for the camera to settle on the link's throw.
 pub fn landmarks(tab: BrowserTab, code: Str) -> Landmarks {
   wait(2s)
-  link = Link.parse(code) else panic("that's a sound link")
+  link = link_of(code)
   box = tab.bounding_box(css("#orbit"))
   lens = Camera.framing(link.throw, path_of(link.throw)).lens(Vector(box.width, box.height))
   Landmarks {

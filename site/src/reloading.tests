@@ -4,11 +4,14 @@ import ./playing { choose, headline, open_page, readings, set_throw, text_of, th
 import ./rules/commissions { Commission }
 import ./rules/link { Link }
 import ./rules/throw { Throw }
+import ./rules/throws { link_of, mercury }
 
 with test_tabs
 
-const opening = "A double sunrise | 30.0 km/s | 62° | 2.15 turns a year | starts at 06:28"
-const encore = "An encore at each end | 26.7 km/s | 90° | 1.50 turns a year | starts at 00:00"
+const opening_setting = "A double sunrise | 30.0 km/s | 62° | 2.15 turns a year | starts at 06:28"
+
+const mercury_setting =
+  "An encore at each end | 26.7 km/s | 90° | 1.50 turns a year | starts at 00:00"
 
 fn setting(tab: BrowserTab) -> Text {
   "{text_of(tab, "[aria-selected=true] .title")} | {readings(tab)}"
@@ -23,18 +26,18 @@ test "a reload keeps the commission and the throw, before a win and after it" {
   choose(tab, "An encore at each end")
   set_throw(tab, speed: 267, spin: 150)
   tab.reload()
-  expect state(tab) == (encore, "Ready to throw", "0 of 200 crowns")
+  expect state(tab) == (mercury_setting, "Ready to throw", "0 of 200 crowns")
   throw_and_skip(tab)
-  expect state(tab) == (encore, "Commission fulfilled", "50 of 200 crowns")
+  expect state(tab) == (mercury_setting, "Commission fulfilled", "50 of 200 crowns")
   tab.reload()
-  expect state(tab) == (encore, "Ready to throw", "50 of 200 crowns")
+  expect state(tab) == (mercury_setting, "Ready to throw", "50 of 200 crowns")
 }
 
 test "tuning outlasts the link that was opened or copied, and each tab keeps its own" {
   tab = open_page("/?throw=encore.267.90.155.0")
   tab.type("Spin", "150")
   tab.reload()
-  expect setting(tab) == encore
+  expect setting(tab) == mercury_setting
   tab.click("Copy a link to this throw")
   link = tab.copied() else panic("no link was copied")
   tab.type("Spin", "151")
@@ -42,8 +45,8 @@ test "tuning outlasts the link that was opened or copied, and each tab keeps its
   expect tab.value("Spin") == "151"
 
   friend = open_page(link[link.find_last('/') else 0..])
-  expect setting(friend) == encore
-  expect setting(open_page()) == opening
+  expect setting(friend) == mercury_setting
+  expect setting(open_page()) == opening_setting
   friend.type("Spin", "149")
   tab.reload()
   friend.reload()
@@ -51,19 +54,19 @@ test "tuning outlasts the link that was opened or copied, and each tab keeps its
 }
 
 test "a reload during a winning flight calls the planet back, unpaid" {
-  tab = open_page("/?throw=encore.267.90.150.0")
+  tab = open_page("/?throw={mercury}")
   tab.click("Throw")
   wait(6s)
   expect text_of(tab, "#date").starts_with("Year 1") and tab.count(css(".diary li")) > 0
   tab.reload()
   tab.set_frame_rate(1)
   wait(40s)
-  expect state(tab) == (encore, "Ready to throw", "0 of 200 crowns")
+  expect state(tab) == (mercury_setting, "Ready to throw", "0 of 200 crowns")
   expect tab.count(css(".diary li")) == 0
 }
 
 test "a throw that would be lost comes back with its warning, even once it's been thrown" {
-  tab = open_page("/?throw=encore.267.90.150.0")
+  tab = open_page("/?throw={mercury}")
   tab.type("Speed", "500")
   if each(false, true) { tab.click("Throw") }
   tab.reload()
@@ -85,12 +88,12 @@ fn drag_about(tab: BrowserTab, target: Str) {
 
 test "a long drag is kept as it was let go, a canceled one isn't, and Back gains no steps" {
   set_time_limit(120s)
-  tab = open_page("/?throw=encore.267.90.150.0")
+  tab = open_page("/?throw={mercury}")
   tab.visit("/")
   drag_about(tab, each("#orbit", "#knob-spin"))
   let_go = setting(tab)
   tab.reload()
-  expect setting(tab) == let_go and let_go != opening
+  expect setting(tab) == let_go and let_go != opening_setting
 
   tab.point_at(css("#orbit"), 60.0, 60.0)
   tab.pointer_down()
@@ -101,7 +104,7 @@ test "a long drag is kept as it was let go, a canceled one isn't, and Back gains
   tab.reload()
   expect setting(tab) == let_go
   tab.back()
-  expect tab.address() == "/?throw=encore.267.90.150.0"
+  expect tab.address() == "/?throw={mercury}"
 }
 
 // All that a player can do to the commission, the throw or the address.
@@ -157,7 +160,8 @@ fn take_step(tab: BrowserTab, step: Step) {
     }
     :open_broken_link => {
       tab.visit("/?throw=supper")
-      expect tab.is_visible("The throw in that link couldn't be read.") and setting(tab) == opening
+      expect tab.is_visible("The throw in that link couldn't be read.")
+        and setting(tab) == opening_setting
     }
     :reload => expect_harmless_reload(tab)
   }
@@ -179,9 +183,8 @@ test "a reload changes no setting and pays nothing, whatever came before" (steps
 
 test "that goes for each way to set a throw, whatever the address holds" {
   set_time_limit(120s)
-  winner = Link.parse("encore.267.90.150.0") else panic("that's a sound link")
   tab = open_page()
-  first: Step = each(:nudge, :open(winner), :open_broken_link, :copy_link)
+  first: Step = each(:nudge, :open(link_of(mercury)), :open_broken_link, :copy_link)
   changes: List<Step> = [
     :choose(:shy_sun), :nudge, :fling, :twist, :cancel_drag, :copy_link_in_drag,
   ]
@@ -191,7 +194,7 @@ test "that goes for each way to set a throw, whatever the address holds" {
 }
 
 test "that goes for moving on after a win, and for calling up a winning throw" {
-  tab = open_page("/?throw=encore.267.90.150.0")
+  tab = open_page("/?throw={mercury}")
   throw_and_skip(tab)
   tab.click("Next commission")
   expect_harmless_reload(tab)
@@ -199,5 +202,5 @@ test "that goes for moving on after a win, and for calling up a winning throw" {
   choose(tab, "An encore at each end")
   tab.click("Watch your winning throw")
   expect_harmless_reload(tab)
-  expect setting(tab) == encore
+  expect setting(tab) == mercury_setting
 }

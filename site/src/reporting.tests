@@ -1,10 +1,9 @@
 // A throw brings the report's words into sight.
 import test_tabs { BrowserTab, css, wait }
 import ./playing { headline, landmarks, open_phone, open_verdict, scrolled, swipe, text_of }
+import ./rules/throws { mercury }
 
 with test_tabs
-
-const mercury = "encore.267.90.150.0"
 
 // The top of the headline and the bottom of the last sentence, in the window.
 fn words(tab: BrowserTab) -> (F64, F64) {

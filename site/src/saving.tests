@@ -31,8 +31,8 @@ fn win_two_dawns(tab: BrowserTab) {
 }
 
 test "saved winnings are read back, each with its own throw" {
-  mercury = `{"speed":267,"heading":90,"spin":150,"cottage":0}`
-  tab = open_with(saved_text([award("encore", mercury), award("two_dawns")]))
+  encore_winner = `{"speed":267,"heading":90,"spin":150,"cottage":0}`
+  tab = open_with(saved_text([award("encore", encore_winner), award("two_dawns")]))
   expect purse(tab) == "60 of 200 crowns"
   expect text_of(tab, ".fee") == "20 | Paid | 20 | 10 | 20 | 30 | 40 | Paid"
   for (title, spin) in [("An encore at each end", "150"), ("Two dawns a year", "300")] {

@@ -1,6 +1,7 @@
 // Scrolling the page changes nothing in the game, wherever the finger lands and whenever.
 import random
 import test_tabs { BrowserTab, css }
+import ./rules/throws { mercury }
 import ./rules/vector { Vector }
 import ./playing { landmarks, marks, open_phone, readings, scrolled, text_of }
 
@@ -9,7 +10,7 @@ with test_tabs
 type Stage = in_hand | in_flight | at_verdict | lost
 
 fn code_for(stage: Stage) -> Str {
-  if stage == :lost { "encore.500.90.150.0" } else { "encore.267.90.150.0" }
+  if stage == :lost { "encore.500.90.150.0" } else { mercury }
 }
 
 fn open_at(stage: Stage) -> BrowserTab {
@@ -84,7 +85,7 @@ test "so does a swipe from anywhere in space, but for the arrow while it's there
 
 test "a finger within a fingertip of the arrow or the planet aims any way, and nothing scrolls" {
   set_time_limit(120s)
-  code = each("encore.267.90.150.0", "encore.300.200.150.0", "encore.0.0.150.0")
+  code = each(mercury, "encore.300.200.150.0", "encore.0.0.150.0")
   (tab, canvas) = (open_phone(code), css("#orbit"))
   tab.scroll_by(canvas, 0.0, 100.0)
   (before, scrolled_before) = (state(tab), scrolled(tab))

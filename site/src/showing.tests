@@ -1,10 +1,9 @@
 // "Show me", which plays a verdict's evidence again.
 import test_tabs { BrowserTab, becomes_true, css, wait }
 import ./playing { detail, headline, is_in_list, marks, open_page, open_verdict, text_of }
+import ./rules/throws { mercury }
 
 with test_tabs
-
-const mercury = "encore.267.90.150.0"
 
 fn date(tab: BrowserTab) -> Text { text_of(tab, "#date") }
 

@@ -1,6 +1,7 @@
 // How the address and the tab's storage share the job. reloading.tests has what a player sees.
 import test_tabs { css, open_blank_tab }
 import ./playing { open_page, readings }
+import ./rules/throws { mercury }
 
 with test_tabs
 
@@ -83,7 +84,7 @@ test "with no room in the tab's storage, the address keeps the throw" {
 }
 
 test "what the tab kept is read as a link's code, and gives the opening throw if it's damaged" {
-  (kept, spin) = each(("encore.267.90.150.0", "150"), ("encore.267.90.999.0", "215"), ("", "215"))
+  (kept, spin) = each((mercury, "150"), ("encore.267.90.999.0", "215"), ("", "215"))
   tab = open_blank_tab()
   tab.store(:session, "tuning", kept)
   tab.visit("/")

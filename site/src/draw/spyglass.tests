@@ -2,11 +2,11 @@ import ../rules/calendar { last_tick, ticks_per_week }
 import ../rules/commissions { Commission }
 import ../rules/doubles { double_near, slight_doubles }
 import ../rules/evidence { evidence }
-import ../rules/observe { outcome_of }
 import ../rules/orbit { fate_of }
 import ../rules/planet { Planet }
 import ../rules/record { Event }
 import ../rules/throw { Throw }
+import ../rules/throws { mirrored_if, watch }
 
 fn is_up(events: [Event], tick: Tick) -> Bool {
   seen = events.filter(event => event.is_crossing())
@@ -33,10 +33,10 @@ fn expect_true_view(double: Double, events: [Event]) {
 
 // Returns how many spyglasses the throw has.
 fn expect_true_views(throw: Throw, commission: Commission) -> Int {
-  :seen(planet, record) = outcome_of(throw) else panic("the planet was lost")
-  doubles = slight_doubles(planet, record.events, evidence(commission, record.events))
+  (planet, events) = watch(throw)
+  doubles = slight_doubles(planet, events, evidence(commission, events))
   for double in doubles {
-    expect_true_view(double, record.events)
+    expect_true_view(double, events)
     expect double_near([double], min(double.last + ticks_per_week, last_tick)) is not none
     if double.last + ticks_per_week < last_tick {
       expect double_near([double], double.last + ticks_per_week + 1) is none
@@ -58,10 +58,10 @@ data Aim {
 test "both turns are in sight and two sun-widths apart, and the sun is up when the record says" (
   aim: Aim,
 ) {
-  (heading, sense) = if aim.is_mirrored { (360 - aim.heading, -1) } else { (aim.heading, 1) }
-  :orbits(orbit) = fate_of(Throw { speed: aim.speed, heading, spin: 0, cottage: 0 }) else return
   for spin in aim.first_spin..=400 by 5 {
-    throw = Throw { speed: aim.speed, heading, spin: sense * spin, cottage: 0 }
+    drawn = Throw { speed: aim.speed, heading: aim.heading, spin, cottage: 0 }
+    throw = mirrored_if(aim.is_mirrored, drawn)
+    :orbits(orbit) = fate_of(throw) else return
     planet = Planet { orbit, throw }
     angles = planet.turns().map(turn => planet.sun_angle(turn.at).to_degrees())
     for i in 1..min(angles.size, 3) {

@@ -1,6 +1,7 @@
 import ./diary { noon, rise, saw, set, short_days }
 import ./observe { outcome_of }
 import ./throw { Throw, first_throw }
+import ./throws { mercury_throw }
 
 test "a double sunrise is on one horizon, and within 26 weeks" {
   order = Commission.double_sunrise
@@ -70,12 +71,12 @@ test "an encore doubles both ends of the same day" {
 table solution(commission: Commission) -> Throw {
   :double_sunrise => Throw { ..first_throw, cottage: 55 }
   :two_dawns      => Throw { speed: 300, heading: 90, spin: 300, cottage: 0 }
-  :lingering_noon => Throw { speed: 267, heading: 90, spin: 150, cottage: 90 }
+  :lingering_noon => Throw { ..mercury_throw, cottage: 90 }
   :western_dawn   => Throw { ..first_throw, spin: 0 }
   :shy_sun        => Throw { speed: 250, heading: 90, spin: 100, cottage: 90 }
   :endless_day    => Throw { speed: 300, heading: 90, spin: 110, cottage: 75 }
   :three_noons    => Throw { speed: 230, heading: 90, spin: 150, cottage: 90 }
-  :encore         => Throw { speed: 267, heading: 90, spin: 150, cottage: 0 }
+  :encore         => mercury_throw
 }
 
 fn meets(throw: Throw, commission: Commission) -> Bool {

@@ -1,9 +1,10 @@
 import ./evidence { evidence }
 import ./observe { outcome_of }
 import ./throw { Throw, first_throw }
+import ./throws { planet_of }
 
 test "of two doubles within a week, the spyglass is on the nearer" {
-  :seen(planet, _) = outcome_of(first_throw) else panic("the planet was lost")
+  planet = planet_of(first_throw)
   dawn = Double { planet, horizon: :east, first: 50_000, last: 100_000, turns: (60_000, 90_000) }
   dusk = Double { planet, horizon: :west, first: 105_000, last: 200_000, turns: (120_000, 180_000) }
   expect [39_999, 40_000, 100_000, 102_000, 103_000, 105_000].map(

@@ -2,10 +2,10 @@
 // findings.
 import ./calendar { date, ticks_per_week }
 import ./diary { Move, encore, noon, rise, set, wandering }
-import ./link { Link }
 import ./observe { outcome_of }
 import ./record { Zone }
 import ./throw { Degrees, Throw }
+import ./throws { events_of, link_of, mercury, mirrored_if, opening }
 
 // Every run of this many crossings in a row.
 fn runs(events: [Event], length: Int) -> List<List<Event>> {
@@ -121,15 +121,10 @@ test "the marks are the model's, wherever a throw's cottage stands" (
   drawn: Stretched,
   is_mirrored: Bool,
 ) {
-  (heading, spin) = if is_mirrored {
-    (360 - drawn.heading, -drawn.spin)
-  } else {
-    (drawn.heading, drawn.spin)
-  }
-
+  Stretched { speed, heading, spin, cottage } = drawn
   for offset in 0..360 by 20 {
-    throw = Throw { speed: drawn.speed, heading, spin, cottage: (drawn.cottage + offset) % 360 }
-    :seen(_, record) = outcome_of(throw) else return
+    throw = Throw { speed, heading, spin, cottage: (cottage + offset) % 360 }
+    :seen(_, record) = outcome_of(mirrored_if(is_mirrored, throw)) else return
     expect_sound_evidence(record.events)
   }
 }
@@ -163,12 +158,12 @@ test "of figures that tie as they're shown, the earliest is marked, though a lat
 }
 
 const cases = [
-  ("encore.267.90.150.0", "1/22 1/27 1/31 2/22 2/27 2/31"),
+  (mercury, "1/22 1/27 1/31 2/22 2/27 2/31"),
   ("double_sunrise.250.121.127.254", "3/1 3/13 3/37"),
   ("double_sunrise.170.130.175.60", "2/13 2/16 2/39"),
   ("encore.214.121.165.145", "2/9 2/15 2/35 3/2 3/17 3/29"),
   ("encore.300.62.215.51", "1/37 1/43 1/51"),
-  ("double_sunrise.300.62.215.97", "1/40 1/47 2/40 2/47 3/40 3/47"),
+  (opening, "1/40 1/47 2/40 2/47 3/40 3/47"),
   ("three_noons.300.62.215.97", "2/27 2/34 2/38 2/42 2/51 3/7"),
   ("lingering_noon.300.62.215.97", "2/27 2/42 2/51 3/7"),
   ("two_dawns.300.62.215.97", "1/32 2/27 3/22"),
@@ -181,9 +176,8 @@ const cases = [
 
 test "these throws mark these years and weeks" {
   for (code, expected) in cases {
-    link = Link.parse(code) else panic("that's a sound link")
-    :seen(_, record) = outcome_of(link.throw) else panic("the planet was lost")
-    dates = evidence(link.commission, record.events).map(mark => date(mark.at))
+    link = link_of(code)
+    dates = evidence(link.commission, events_of(link.throw)).map(mark => date(mark.at))
     expect dates.join(" ").replace("Year ", "").replace(", week ", "/") == expected
   }
 }

@@ -3,10 +3,10 @@
 import math { tau }
 import random
 import ./calendar { Tick, last_tick, ticks_per_week, ticks_per_year }
-import ./observe { outcome_of }
 import ./orbit { Orbit, fate_of }
 import ./record { Event, Side }
 import ./throw { Throw }
+import ./throws { events_of }
 import ./vector { Vector }
 
 // The record rounds the sun's place to a thousandth of a degree.
@@ -95,9 +95,9 @@ fn expect_nothing_missed(orbit: Orbit, throw: Throw, events: [Event]) {
 
 fn expect_true_record(throw: Throw) {
   :orbits(orbit) = fate_of(throw) else return
-  :seen(_, record) = outcome_of(throw) else panic("a planet in orbit has no record")
-  expect_events_happened(orbit, throw, record.events)
-  expect_nothing_missed(orbit, throw, record.events)
+  events = events_of(throw)
+  expect_events_happened(orbit, throw, events)
+  expect_nothing_missed(orbit, throw, events)
 }
 
 test "the record has what a lookout sees, and nothing else" (throw: Throw) {

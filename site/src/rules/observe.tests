@@ -1,10 +1,6 @@
 import ./calendar { ticks_per_week }
 import ./record { Event, Sight }
-
-fn events_of(throw: Throw) -> List<Event> {
-  :seen(_, record) = outcome_of(throw) else panic("the planet was lost")
-  record.events
-}
+import ./throws { events_of, mercury_throw }
 
 fn in_weeks(event: Event) -> (Text, Sight) {
   ((F64(event.at) / F64(ticks_per_week)).to_fixed(1), event.sight)
@@ -35,7 +31,7 @@ test "a sun that starts exactly on the horizon is up at 06:00, and down at 18:00
 
 // On Mercury, the sun runs backward for about 8 of the 88 Earth days in a year, or 4.8 of 52 weeks.
 test "Mercury's sun turns back for as long as the real one does" {
-  events = events_of(Throw { speed: 267, heading: 90, spin: 150, cottage: 0 })
+  events = events_of(mercury_throw)
   expect events[..5].map(event => event.sight)
     == [:sunrise(:east), :turn(:east), :sunset(:east), :turn(:west), :sunrise(:east)]
   expect 47_000 < events[3].at - events[1].at < 52_000

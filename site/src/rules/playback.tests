@@ -1,6 +1,6 @@
 import ./diary { saw }
-import ./observe { outcome_of }
 import ./throw { first_throw }
+import ./throws { planet_of }
 
 type Milliseconds = Int where 50 <= it <= 1000
 
@@ -9,7 +9,7 @@ test "a showing pauses on the very tick, however long the frames are" (
   other: Tick,
   frame: Milliseconds,
 ) {
-  :seen(planet, _) = outcome_of(first_throw) else panic("the planet was lost")
+  planet = planet_of(first_throw)
   (first, last) = (min(one, other), max(one, other))
   var playback = Playback(Clock.monotonic())
   playback.pause_at(last_tick)
@@ -20,7 +20,7 @@ test "a showing pauses on the very tick, however long the frames are" (
 }
 
 test "a second event that reads the same doesn't keep the next one waiting" {
-  :seen(planet, _) = outcome_of(first_throw) else panic("the planet was lost")
+  planet = planet_of(first_throw)
   events = [saw(0.1, :noon_ends), saw(0.5, :noon_ends), saw(1.0, :sunset(:east))]
   thrown_at = Clock.monotonic()
   var playback = Playback(thrown_at)

@@ -1,5 +1,5 @@
-import ./observe { outcome_of }
 import ./throw { Throw }
+import ./throws { planet_of }
 
 test "each backward run lasts from one of the sun's turns to the next" {
   throw = each(
@@ -7,7 +7,7 @@ test "each backward run lasts from one of the sun's turns to the next" {
     Throw { speed: 230, heading: 270, spin: -150, cottage: 0 },
     Throw { speed: 350, heading: 90, spin: 80, cottage: 0 },
   )
-  :seen(planet, _) = outcome_of(throw) else panic("the planet was lost")
+  planet = planet_of(throw)
   var ends = List<Int>()
   each_backward_run(track_of(planet), run => ends.extend([run[0].at, run[run.size - 1].at]))
   expect ends.size == 6

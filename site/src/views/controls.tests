@@ -1,9 +1,9 @@
 import test_tabs { BrowserTab, css, wait }
 import ../playing { headline, marks, open_page, open_phone, readings, scrolled, swipe, text_of }
+import ../rules/throws { mercury }
 
 with test_tabs
 
-const mercury = "encore.267.90.150.0"
 const as_tuned = "26.7 km/s | 90° | 1.50 turns a year | starts at 00:00"
 const spin_slider = "#knob-spin"
 

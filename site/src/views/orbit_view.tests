@@ -2,6 +2,7 @@ import test_tabs { BrowserTab, TestColor, css, wait }
 import ../playing {
   detail, headline, is_pink, landmarks, open_page, open_phone, readings, scrolled, set_throw, swipe,
 }
+import ../rules/throws { mercury }
 
 with test_tabs
 
@@ -89,8 +90,6 @@ test "the orbit is pink where it's nearest the star, and the planet gets there i
   (day_side, night_side) = (color_of(tab, -0.39, 0.0), color_of(tab, -0.442, 0.0))
   expect day_side.g > 140 and day_side.r < 130 and night_side.g < 70
 }
-
-const mercury = "encore.267.90.150.0"
 
 test "a swipe up from empty space only scrolls, in hand, in flight and at the verdict" {
   tab = open_phone(mercury)

@@ -1,5 +1,6 @@
 import test_tabs { css }
 import ../playing { detail, headline, marks, open_page, open_verdict, text_of, throw_and_skip }
+import ../rules/throws { opening }
 
 with test_tabs
 
@@ -39,7 +40,7 @@ test "of the undone sunrises in a dead end, the first is given" {
 }
 
 test "the opening throw only needs its cottage moved" {
-  expect reason_for_miss("double_sunrise.300.62.215.97")
+  expect reason_for_miss(opening)
     == "The sun turned back, but never undid a sunrise. Try moving the cottage."
 }
 

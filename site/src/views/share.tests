@@ -1,5 +1,6 @@
 import test_tabs
 import ../playing { choose, detail, open_page, readings, set_throw, throw_and_skip }
+import ../rules/throws { mercury }
 
 with test_tabs
 
@@ -8,7 +9,7 @@ test "a copied link opens the same throw for the same commission" {
   choose(tab, "An encore at each end")
   set_throw(tab, speed: 267, spin: 150)
   tab.click("Copy a link to this throw")
-  address = "/?throw=encore.267.90.150.0"
+  address = "/?throw={mercury}"
   expect tab.copied() is some(link) and link.starts_with("http") and link.ends_with(address)
 
   friend = open_page(address)

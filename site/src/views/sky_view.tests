@@ -2,6 +2,7 @@ import test_tabs { BoundingBox, BrowserTab, css, wait }
 import ../playing {
   color_in, detail, is_pink, open_page, open_verdict, set_throw, text_of, throw_and_skip,
 }
+import ../rules/throws { mercury }
 
 with test_tabs
 
@@ -94,8 +95,6 @@ test "a sun that's locked on the horizon doesn't flicker between day and night" 
     expect tab.name_of(css("#sky")) == "The cottage by night"
   }
 }
-
-const mercury = "encore.267.90.150.0"
 
 fn spyglass(tab: BrowserTab) -> Text {
   if tab.count(css("#spyglass")) == 0 { "none" } else { tab.name_of(css("#spyglass")) }

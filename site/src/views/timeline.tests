@@ -2,6 +2,7 @@ import test_tabs { BrowserTab, TestColor, css, wait }
 import ../playing {
   detail, headline, is_in_list, is_pink, marks, open_page, open_verdict, set_throw, text_of,
 }
+import ../rules/throws { mercury }
 
 with test_tabs
 
@@ -122,8 +123,6 @@ test "fast forward is four times as fast, and pause holds" {
 fn week_now(tab: BrowserTab) -> Int {
   tab.attribute("Time", "aria-valuenow")?.to_int() else panic("the timeline has no value")
 }
-
-const mercury = "encore.267.90.150.0"
 
 fn has_pin(tab: BrowserTab, year: Int, week: F64) -> Bool {
   color_of(tab, year, week, above: 14.0) == TestColor { r: 200, g: 245, b: 106, a: 255 }

@@ -3,8 +3,8 @@ import test_tabs { BrowserTab, css, wait }
 import ../playing {
   color_in, headline, marks, open_page, open_verdict, readings, set_throw, throw_and_skip,
 }
-import ../rules/observe { outcome_of }
 import ../rules/throw { first_throw }
+import ../rules/throws { opening, watch }
 
 with test_tabs
 
@@ -84,8 +84,6 @@ test "the cottage is drawn where it's set, and the arrow winds from there the wa
   expect color_in(tab, "#dial", 0.745, 0.255).a < 50
 }
 
-const opening = "double_sunrise.300.62.215.97"
-
 fn starting_at(time: Str) -> Text { "30.0 km/s | 62° | 2.15 turns a year | starts at {time}" }
 
 // The cottage starts at 97°, and turns 774° a year. So it's at 259° in the end, and at 178° half
@@ -138,12 +136,12 @@ fn show_cottage(tab: BrowserTab, stage: Stage, edit chance: random.Rng) -> F64 {
       97.0 + 2.15.to_degrees()
     }
     :playing | :paused => {
-      :seen(planet, record) = outcome_of(first_throw) else panic("it stays in orbit")
-      row = chance.below(record.events.size)
+      (planet, events) = watch(first_throw)
+      row = chance.below(events.size)
       throw_and_skip(tab)
       tab.click(css(".diary li:nth-child({row + 1}) button"))
       if stage == :playing { tab.click("Play") }
-      planet.facing(record.events[row].at).to_degrees()
+      planet.facing(events[row].at).to_degrees()
     }
   }
 }

@@ -3,6 +3,7 @@ import ../rules/commissions { Commission }
 import ../rules/observe { outcome_of }
 import ../rules/record { Event }
 import ../rules/throw { Degrees, Throw }
+import ../rules/throws { events_of, mirrored_if }
 import ./remarks { shortfall }
 
 fn expect_sound_advice(throw: Throw) {
@@ -44,26 +45,19 @@ data NearMiss {
 }
 
 test "the advice after a near miss is what trying every place would show" (miss: NearMiss) {
-  (heading, spin) = if miss.is_mirrored {
-    (360 - miss.heading, -miss.spin)
-  } else {
-    (miss.heading, miss.spin)
-  }
-
-  expect_sound_advice(Throw { speed: miss.speed, heading, spin, cottage: miss.cottage })
+  NearMiss { speed, heading, spin, cottage, is_mirrored } = miss
+  expect_sound_advice(mirrored_if(is_mirrored, Throw { speed, heading, spin, cottage }))
 }
 
 test "one place in 360 is enough, even if it's the last" {
   throw = Throw { speed: 340, heading: 265, spin: -58, cottage: 358 }
   expect_sound_advice(throw)
-  :seen(_, record) = outcome_of(throw) else panic("the planet was lost")
-  expect shortfall(:double_sunrise, record.events, throw).ends_with(" Try moving the cottage.")
+  expect shortfall(:double_sunrise, events_of(throw), throw).ends_with(" Try moving the cottage.")
 }
 
 test "a sun that's undone at most places, but always takes too long to come back, is a dead end" {
   throw = Throw { speed: 306, heading: 334, spin: -168, cottage: 359 }
   expect_sound_advice(throw)
-  :seen(_, record) = outcome_of(throw) else panic("the planet was lost")
-  expect shortfall(:double_sunrise, record.events, throw)
+  expect shortfall(:double_sunrise, events_of(throw), throw)
     .ends_with(" Change the spin or the orbit.")
 }
