@@ -1,5 +1,5 @@
 import test_tabs { css, wait }
-import ./playing { detail, headline, open_page, set_throw, text_of }
+import ./playing { detail, headline, open_page, set_throw, shown_date, text_of }
 
 with test_tabs
 
@@ -52,7 +52,7 @@ test "a thrown planet's time passes, until a change to the throw calls it back" 
   expect (headline(tab), detail(tab)) == ("Sunrise in the east", "Year 1, week 13")
   tab.click("Increase spin")
   wait(1s)
-  expect headline(tab) == "Ready to throw" and text_of(tab, "#date") == ""
+  expect headline(tab) == "Ready to throw" and shown_date(tab) == ""
 }
 
 test "the explanation opens and closes" {

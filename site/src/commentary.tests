@@ -1,6 +1,6 @@
 // What the report says between a throw and its verdict, and when.
 import test_tabs { BrowserTab, css, role, wait }
-import ./playing { detail, headline, open_page, text_of }
+import ./playing { detail, headline, open_page, shown_date, text_of }
 import ./rules/throws { mercury, opening }
 
 with test_tabs
@@ -111,7 +111,7 @@ test "to the very end, a line lasts a second, and is the list's latest when it a
     expect is_latest or age <= 1s
   }
 
-  expect headline(tab) == "Commission fulfilled" and text_of(tab, "#date") == "Year 3, week 52"
+  expect headline(tab) == "Commission fulfilled" and shown_date(tab) == "Year 3, week 52"
   expect listed(tab).size == 60
 }
 

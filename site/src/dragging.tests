@@ -1,6 +1,6 @@
 // What goes for every drag, whichever picture or slider it's in.
 import test_tabs { BrowserTab, css }
-import ./playing { open_page, readings, text_of }
+import ./playing { open_page, readings, shown_date, text_of }
 
 with test_tabs
 
@@ -18,7 +18,7 @@ fn open_paused() -> BrowserTab {
 }
 
 // All that a drag can change.
-fn state(tab: BrowserTab) -> Text { "{readings(tab)} | {text_of(tab, "#date")}" }
+fn state(tab: BrowserTab) -> Text { "{readings(tab)} | {shown_date(tab)}" }
 
 test "a drag follows the finger that began it, and no other" {
   set_time_limit(120s)

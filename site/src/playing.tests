@@ -2,7 +2,7 @@
 import test_tabs { BrowserTab, TestColor, css, open_blank_tab, open_tab, wait }
 import ./draw/camera { Camera, arrow_tip }
 import ./rules/path { path_of }
-import ./rules/throw { start }
+import ./rules/throw { Throw, start }
 import ./rules/throws { link_of }
 import ./rules/vector { Vector }
 
@@ -65,6 +65,25 @@ pub fn text_of(tab: BrowserTab, selector: Str) -> Text { tab.texts(css(selector)
 pub fn headline(tab: BrowserTab) -> Text { text_of(tab, ".report strong") }
 pub fn detail(tab: BrowserTab) -> Text { text_of(tab, ".report p span") }
 pub fn readings(tab: BrowserTab) -> Text { text_of(tab, ".reading") }
+pub fn purse(tab: BrowserTab) -> Text { text_of(tab, ".purse") }
+pub fn shown_date(tab: BrowserTab) -> Text { text_of(tab, "#date") }
+
+// The pixel of the strips that stands for this time.
+pub fn place_of(tab: BrowserTab, year: Int, week: F64) -> (F64, F64) {
+  width = tab.bounding_box(css("#chart")).width
+  (48.0 + (width - 54.0) * week / 52.0, 40.0 * F64(year) - 20.0)
+}
+
+pub fn point_to_week(tab: BrowserTab, year: Int, week: F64) {
+  (x, y) = place_of(tab, year, week)
+  tab.point_at(css("#chart"), x, y)
+}
+
+pub fn click_week(tab: BrowserTab, year: Int, week: F64) {
+  point_to_week(tab, year, week)
+  tab.pointer_down()
+  tab.pointer_up()
+}
 
 // `across` and `down` are fractions of the canvas's size.
 pub fn color_in(tab: BrowserTab, canvas: Str, across: F64, down: F64) -> TestColor {
@@ -87,6 +106,22 @@ pub fn open_verdict(code: Str, width: Int = 1280, height: Int = 800) -> BrowserT
   tab.resize(width, height)
   throw_and_skip(tab)
   tab
+}
+
+// The last two come after the verdict, by going back to an event in the list.
+pub type Stage = in_hand | in_flight | at_verdict | lost | paused | replaying
+
+// The throw to set for this stage, given one that stays in orbit.
+pub fn Stage.throw(self, usual: Throw) -> Throw {
+  if self == :lost { Throw { ..usual, speed: 500 } } else { usual }
+}
+
+// This starts with the stage's throw in hand. `row` is the event to go back to, counting from 0.
+pub fn play_to(tab: BrowserTab, stage: Stage, row: Int = 0) {
+  if stage != :in_hand { tab.tap("Throw") }
+  if stage is :at_verdict | :paused | :replaying { tab.tap("Skip to the verdict") }
+  if stage is :paused | :replaying { tab.tap(css(".diary li:nth-child({row + 1}) button")) }
+  if stage == :replaying { tab.tap("Play") }
 }
 
 pub fn marks(tab: BrowserTab) -> List<Text> { tab.texts(css(".diary .evidence small")) }

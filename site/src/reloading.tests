@@ -1,6 +1,8 @@
 // What a reload brings back.
 import test_tabs { BrowserTab, css, wait }
-import ./playing { choose, headline, open_page, readings, set_throw, text_of, throw_and_skip }
+import ./playing {
+  choose, headline, open_page, purse, readings, set_throw, shown_date, text_of, throw_and_skip,
+}
 import ./rules/commissions { Commission }
 import ./rules/link { Link }
 import ./rules/throw { Throw }
@@ -17,9 +19,7 @@ fn setting(tab: BrowserTab) -> Text {
   "{text_of(tab, "[aria-selected=true] .title")} | {readings(tab)}"
 }
 
-fn state(tab: BrowserTab) -> (Text, Text, Text) {
-  (setting(tab), headline(tab), text_of(tab, ".purse"))
-}
+fn state(tab: BrowserTab) -> (Text, Text, Text) { (setting(tab), headline(tab), purse(tab)) }
 
 test "a reload keeps the commission and the throw, before a win and after it" {
   tab = open_page()
@@ -57,7 +57,7 @@ test "a reload during a winning flight calls the planet back, unpaid" {
   tab = open_page("/?throw={mercury}")
   tab.click("Throw")
   wait(6s)
-  expect text_of(tab, "#date").starts_with("Year 1") and tab.count(css(".diary li")) > 0
+  expect shown_date(tab).starts_with("Year 1") and tab.count(css(".diary li")) > 0
   tab.reload()
   tab.set_frame_rate(1)
   wait(40s)
@@ -168,9 +168,9 @@ fn take_step(tab: BrowserTab, step: Step) {
 }
 
 fn expect_harmless_reload(tab: BrowserTab) {
-  (before, _, purse) = state(tab)
+  (before, _, crowns) = state(tab)
   tab.reload()
-  expect setting(tab) == before and text_of(tab, ".purse") == purse
+  expect setting(tab) == before and purse(tab) == crowns
   expect text_of(tab, ".next") == "Throw" and tab.count(css(".diary li")) == 0
 }
 

@@ -1,6 +1,6 @@
 // What the page makes of saved winnings, whatever state they're in.
 import test_tabs { BrowserTab, css, open_blank_tab }
-import ./playing { choose, detail, headline, set_throw, text_of, throw_and_skip }
+import ./playing { choose, detail, headline, purse, set_throw, text_of, throw_and_skip }
 
 with test_tabs
 
@@ -20,8 +20,6 @@ fn open_with(saved: Str) -> BrowserTab {
   tab.set_frame_rate(4)
   tab
 }
-
-fn purse(tab: BrowserTab) -> Text { text_of(tab, ".purse") }
 
 fn win_two_dawns(tab: BrowserTab) {
   choose(tab, "Two dawns a year")

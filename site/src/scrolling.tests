@@ -1,27 +1,30 @@
 // Scrolling the page changes nothing in the game, wherever the finger lands and whenever.
 import random
 import test_tabs { BrowserTab, css }
-import ./rules/throws { mercury }
+import ./rules/link { Link }
+import ./rules/throws { mercury, mercury_throw }
 import ./rules/vector { Vector }
-import ./playing { landmarks, marks, open_phone, readings, scrolled, text_of }
+import ./playing {
+  Stage, landmarks, marks, open_phone, play_to, readings, scrolled, shown_date, text_of,
+}
 
 with test_tabs
 
-type Stage = in_hand | in_flight | at_verdict | lost
-
-fn code_for(stage: Stage) -> Str {
-  if stage == :lost { "encore.500.90.150.0" } else { mercury }
+fn code_for(stage: Stage) -> Text {
+  Link { commission: :encore, throw: stage.throw(mercury_throw) }.code()
 }
 
 fn open_at(stage: Stage) -> BrowserTab {
   tab = open_phone(code_for(stage))
-  if stage != :in_hand { tab.tap("Throw") }
-  if stage == :at_verdict { tab.tap("Skip to the verdict") }
+  play_to(tab, stage)
+
+  // Going back to an event has scrolled down to the list, and left the pictures out of sight.
+  if stage is :paused | :replaying { tab.scroll_by(css(".report"), 0.0, -scrolled(tab)) }
   tab
 }
 
 fn state(tab: BrowserTab) -> Text {
-  time = if tab.is_visible("Pause") { "playing" } else { text_of(tab, "#date") }
+  time = if tab.is_visible("Pause") { "playing" } else { shown_date(tab) }
   "{readings(tab)} | {tab.address()} | {text_of(tab, ".next")} | {time} | {marks(tab).size} marks"
 }
 

@@ -1,11 +1,11 @@
 // "Show me", which plays a verdict's evidence again.
 import test_tabs { BrowserTab, becomes_true, css, wait }
-import ./playing { detail, headline, is_in_list, marks, open_page, open_verdict, text_of }
+import ./playing {
+  detail, headline, is_in_list, marks, open_page, open_verdict, purse, shown_date, text_of,
+}
 import ./rules/throws { mercury }
 
 with test_tabs
-
-fn date(tab: BrowserTab) -> Text { text_of(tab, "#date") }
 
 fn wait_for_pause(tab: BrowserTab) { expect becomes_true(5m, () => tab.is_visible("Play")) }
 
@@ -15,18 +15,18 @@ test "a showing runs from a week before the marks to a week after, and never pay
   tab.set_frame_rate(frame_rate)
   if is_fast { tab.click("Fast forward") }
   tab.click("Show me")
-  expect date(tab) == "Year 1, week 21"
+  expect shown_date(tab) == "Year 1, week 21"
   always(
     () => headline(tab) == "Commission fulfilled"
       and detail(tab).ends_with("You earn 50 crowns.")
-      and text_of(tab, ".purse") == "50 of 200 crowns",
+      and purse(tab) == "50 of 200 crowns",
     () => wait_for_pause(tab),
   )
-  expect date(tab) == "Year 2, week 32"
+  expect shown_date(tab) == "Year 2, week 32"
 }
 
 test "a showing is kept within the three years" {
-  (code, from, to, purse) = each(
+  (code, from, to, crowns) = each(
     ("double_sunrise.250.121.127.254", "Year 2, week 52", "Year 3, week 38", 0),
     ("endless_day.300.270.-110.270", "Year 1, week 1", "Year 1, week 2", 30),
     ("double_sunrise.300.62.215.294", "Year 3, week 38", "Year 3, week 52", 20),
@@ -36,10 +36,10 @@ test "a showing is kept within the three years" {
   verdict = detail(tab)
   tab.click("Fast forward")
   tab.click("Show me")
-  expect date(tab) == from
+  expect shown_date(tab) == from
   wait_for_pause(tab)
-  expect date(tab) == to and detail(tab) == verdict
-  expect text_of(tab, ".purse") == "{purse} of 200 crowns"
+  expect shown_date(tab) == to and detail(tab) == verdict
+  expect purse(tab) == "{crowns} of 200 crowns"
 }
 
 test "pressing it again starts over, and pausing or moving time ends it" {
@@ -61,9 +61,9 @@ test "pressing it again starts over, and pausing or moving time ends it" {
 
   for _ in 0..2 {
     tab.click("Show me")
-    expect date(tab) == "Year 1, week 20"
+    expect shown_date(tab) == "Year 1, week 20"
     wait(1s)
-    expect date(tab) != "Year 1, week 20"
+    expect shown_date(tab) != "Year 1, week 20"
   }
 
   tab.click("Increase spin")
@@ -130,5 +130,5 @@ test "a double click on the way to the verdict doesn't start a showing" {
   tab.resize(390, 1600)
   tab.click("Throw")
   tab.double_click("Skip to the verdict")
-  expect date(tab) == "Year 3, week 52" and tab.is_visible("Show me")
+  expect shown_date(tab) == "Year 3, week 52" and tab.is_visible("Show me")
 }

@@ -1,5 +1,7 @@
 import test_tabs { BrowserTab, css, wait }
-import ../playing { headline, marks, open_page, open_phone, readings, scrolled, swipe, text_of }
+import ../playing {
+  headline, marks, open_page, open_phone, purse, readings, scrolled, swipe, text_of,
+}
 import ../rules/throws { mercury }
 
 with test_tabs
@@ -25,7 +27,7 @@ test "a swipe up from a slider scrolls, and the flight goes on to be paid" {
   )
   expect scrolled(tab) > before and tab.is_visible("Pause")
   tab.tap("Skip to the verdict")
-  expect text_of(tab, ".purse") == "50 of 200 crowns" and marks(tab).size == 6
+  expect purse(tab) == "50 of 200 crowns" and marks(tab).size == 6
   tab.reload()
   expect readings(tab) == as_tuned
 }

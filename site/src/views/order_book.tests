@@ -1,11 +1,10 @@
 import test_tabs { BrowserTab, css, wait }
 import ../playing {
-  choose, detail, headline, open_page, readings, set_throw, text_of, throw_and_skip,
+  choose, click_week, detail, headline, open_page, purse, readings, set_throw, shown_date, text_of,
+  throw_and_skip,
 }
 
 with test_tabs
-
-fn purse(tab: BrowserTab) -> Text { text_of(tab, ".purse") }
 
 fn aim_for_two_dawns() -> BrowserTab {
   tab = open_page()
@@ -38,10 +37,10 @@ test "watching to the end pays too, and the winning throw outlasts a reload" {
   expect purse(tab) == "10 of 200 crowns"
 
   tab.click("Play")
-  expect text_of(tab, "#date") == "Year 1, week 1"
+  expect shown_date(tab) == "Year 1, week 1"
   expect detail(tab).ends_with("You earn 10 crowns.")
   wait(8s)
-  expect text_of(tab, "#date") == "Year 3, week 52" and purse(tab) == "10 of 200 crowns"
+  expect shown_date(tab) == "Year 3, week 52" and purse(tab) == "10 of 200 crowns"
   expect detail(tab).ends_with("You earn 10 crowns.")
 
   tab.reload()
@@ -75,11 +74,8 @@ test "choosing another commission calls the planet back, but choosing the same o
 
 fn throw_and_stop_in_last_week(tab: BrowserTab) {
   tab.click("Throw")
-  chart = tab.bounding_box(css("#chart"))
-  tab.point_at(css("#chart"), 48.0 + (chart.width - 54.0) * 51.5 / 52.0, chart.height - 20.0)
-  tab.pointer_down()
-  tab.pointer_up()
-  expect text_of(tab, "#date") == "Year 3, week 52"
+  click_week(tab, 3, 51.5)
+  expect shown_date(tab) == "Year 3, week 52"
 }
 
 test "nothing is paid until the very end, which the timeline can reach too" {
@@ -100,7 +96,7 @@ test "a change in the last week starts the watch again, and only what's then set
   tab.type("Spin", "0")
   tab.press_in("Time", "right")
   tab.click("Throw")
-  expect text_of(tab, "#date") == "Year 1, week 1" and purse(tab) == "0 of 200 crowns"
+  expect shown_date(tab) == "Year 1, week 1" and purse(tab) == "0 of 200 crowns"
   tab.click("Skip to the verdict")
   expect text_of(tab, ".fee") == "20 | 10 | 20 | Paid | 20 | 30 | 40 | 50"
 

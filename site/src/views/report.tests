@@ -1,5 +1,7 @@
 import test_tabs { css }
-import ../playing { detail, headline, marks, open_page, open_verdict, text_of, throw_and_skip }
+import ../playing {
+  detail, headline, marks, open_page, open_verdict, purse, text_of, throw_and_skip,
+}
 import ../rules/throws { opening }
 
 with test_tabs
@@ -8,7 +10,7 @@ fn reason_for_miss(code: Str) -> Text {
   tab = open_page("/?throw={code}")
   throw_and_skip(tab)
   expect headline(tab) == "Not the day that was ordered"
-  expect text_of(tab, ".purse") == "0 of 200 crowns"
+  expect purse(tab) == "0 of 200 crowns"
   detail(tab)
 }
 

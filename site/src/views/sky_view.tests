@@ -1,6 +1,7 @@
 import test_tabs { BoundingBox, BrowserTab, css, wait }
 import ../playing {
-  color_in, detail, is_pink, open_page, open_verdict, set_throw, text_of, throw_and_skip,
+  color_in, detail, is_pink, open_page, open_verdict, set_throw, shown_date, text_of,
+  throw_and_skip,
 }
 import ../rules/throws { mercury }
 
@@ -148,7 +149,7 @@ test "there's a spyglass only within a week of a marked double, and never before
 
   tab.click("Watch your winning throw")
   for _ in 0..24 { tab.press_in("Time", "right") }
-  expect text_of(tab, "#date").starts_with("Year 1, week 2") and spyglass(tab) == "none"
+  expect shown_date(tab).starts_with("Year 1, week 2") and spyglass(tab) == "none"
 }
 
 test "the spyglass is round, names its horizon, and is clear of the cottage and the captions" {

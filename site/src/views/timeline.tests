@@ -1,25 +1,14 @@
 import test_tabs { BrowserTab, TestColor, css, wait }
 import ../playing {
-  detail, headline, is_in_list, is_pink, marks, open_page, open_verdict, set_throw, text_of,
+  click_week, detail, headline, is_in_list, is_pink, marks, open_page, open_verdict, place_of,
+  point_to_week, set_throw, shown_date, text_of,
 }
 import ../rules/throws { mercury }
 
 with test_tabs
 
-fn place_of(tab: BrowserTab, year: Int, week: F64) -> (F64, F64) {
-  width = tab.bounding_box(css("#chart")).width
-  (48.0 + (width - 54.0) * week / 52.0, 40.0 * F64(year) - 20.0)
-}
-
-fn point_to(tab: BrowserTab, year: Int, week: F64) {
-  (x, y) = place_of(tab, year, week)
-  tab.point_at(css("#chart"), x, y)
-}
-
 fn go_to(tab: BrowserTab, year: Int, week: F64) {
-  point_to(tab, year, week)
-  tab.pointer_down()
-  tab.pointer_up()
+  click_week(tab, year, week)
   wait(500ms)
 }
 
@@ -76,25 +65,25 @@ test "a sun that runs backward at noon is pink at the top of its strip" {
 
 test "time follows a drag until it's let go, and the arrow keys move it a week" {
   tab = throw_plain_planet()
-  point_to(tab, 1, 5.5)
+  point_to_week(tab, 1, 5.5)
   tab.pointer_down()
-  point_to(tab, 3, 20.5)
+  point_to_week(tab, 3, 20.5)
   tab.pointer_up()
-  point_to(tab, 1, 30.0)
+  point_to_week(tab, 1, 30.0)
   wait(1s)
-  expect text_of(tab, "#date") == "Year 3, week 21"
+  expect shown_date(tab) == "Year 3, week 21"
   tab.press_in("Time", "left")
-  expect text_of(tab, "#date") == "Year 3, week 20"
+  expect shown_date(tab) == "Year 3, week 20"
 }
 
 test "leaving the window lets go of time, since the button may come up elsewhere" {
   tab = throw_plain_planet()
-  point_to(tab, 1, 5.5)
+  point_to_week(tab, 1, 5.5)
   tab.pointer_down()
   tab.hide()
   tab.show()
-  point_to(tab, 3, 20.5)
-  expect text_of(tab, "#date") == "Year 1, week 6"
+  point_to_week(tab, 3, 20.5)
+  expect shown_date(tab) == "Year 1, week 6"
 }
 
 test "a second finger on the timeline doesn't move time, or end the first one's drag" {
@@ -103,9 +92,9 @@ test "a second finger on the timeline doesn't move time, or end the first one's 
   tab.finger_move(chart, place_of(tab, 1, 15.5).0, 20.0)
   tab.finger_down(chart, place_of(tab, 3, 40.5).0, 100.0, finger: 2)
   tab.finger_up(finger: 2)
-  expect text_of(tab, "#date") == "Year 1, week 16"
+  expect shown_date(tab) == "Year 1, week 16"
   tab.finger_move(chart, place_of(tab, 1, 25.5).0, 20.0)
-  expect text_of(tab, "#date") == "Year 1, week 26"
+  expect shown_date(tab) == "Year 1, week 26"
 }
 
 // A second at four times the speed is 4 / 8.6 of this planet's year, or 24.2 weeks.

@@ -1,7 +1,8 @@
 import random
 import test_tabs { BrowserTab, css, wait }
 import ../playing {
-  color_in, headline, marks, open_page, open_verdict, readings, set_throw, throw_and_skip,
+  Stage, color_in, headline, marks, open_page, open_verdict, play_to, readings, set_throw,
+  throw_and_skip,
 }
 import ../rules/throw { first_throw }
 import ../rules/throws { opening, watch }
@@ -119,30 +120,20 @@ test "a cottage that's held by its edge doesn't jump to the pointer" {
   expect readings(tab) == starting_at("05:56")
 }
 
-type Stage = in_hand | playing | paused | at_verdict | lost
-
 // Sets up the opening throw afresh, and returns the angle at which the close-up shows its cottage.
 fn show_cottage(tab: BrowserTab, stage: Stage, edit chance: random.Rng) -> F64 {
-  set_throw(tab, speed: if stage == :lost { 500 } else { 300 }, heading: 62, spin: 215, cottage: 97)
+  set_throw(tab, speed: stage.throw(first_throw).speed, heading: 62, spin: 215, cottage: 97)
+  (planet, events) = watch(first_throw)
+  row = chance.below(events.size)
+  play_to(tab, stage, row: row)
   match stage {
-    :in_hand => 97.0
-    :at_verdict => {
-      throw_and_skip(tab)
-      259.0
-    }
+    :in_hand | :in_flight => 97.0
+    :at_verdict => 259.0
     :lost => {
-      tab.click("Throw")
       wait(3s)
       97.0 + 2.15.to_degrees()
     }
-    :playing | :paused => {
-      (planet, events) = watch(first_throw)
-      row = chance.below(events.size)
-      throw_and_skip(tab)
-      tab.click(css(".diary li:nth-child({row + 1}) button"))
-      if stage == :playing { tab.click("Play") }
-      planet.facing(events[row].at).to_degrees()
-    }
+    :paused | :replaying => planet.facing(events[row].at).to_degrees()
   }
 }
 
