@@ -181,7 +181,7 @@ test "a reload changes no setting and pays nothing, whatever came before" (steps
   expect_harmless_reload(tab)
 }
 
-test "that goes for each way to set a throw, whatever the address holds" {
+test "a reload changes nothing after each way to set a throw, whatever the address holds" {
   set_time_limit(120s)
   tab = open_page()
   first: Step = each(:nudge, :open(link_of(mercury)), :open_broken_link, :copy_link)
@@ -193,7 +193,7 @@ test "that goes for each way to set a throw, whatever the address holds" {
   }
 }
 
-test "that goes for moving on after a win, and for calling up a winning throw" {
+test "a reload changes nothing after moving on from a win, or calling up a winning throw" {
   tab = open_page("/?throw={mercury}")
   throw_and_skip(tab)
   tab.click("Next commission")

@@ -65,7 +65,7 @@ test "a swipe from any control only scrolls" {
   }
 }
 
-test "so does a swipe from anywhere in space, but for the arrow while it's there" {
+test "a swipe from anywhere in space only scrolls, unless it's from the arrow in hand" {
   set_time_limit(120s)
   stage = each(Stage.all)
   tab = open_at(stage)

@@ -42,7 +42,7 @@ test "a showing is kept within the three years" {
   expect purse(tab) == "{crowns} of 200 crowns"
 }
 
-test "pressing it again starts over, and pausing or moving time ends it" {
+test "a showing starts over if it's asked for again, and ends if time is paused or moved" {
   set_time_limit(120s)
   tab = open_verdict("western_dawn.300.62.-80.97")
   expect marks(tab).size == 5

@@ -1,4 +1,4 @@
-// Holds the marks against a model that's written from the ticket's words, with none of the
+// Holds the marks against a model that's written from README.md's table of them, with none of the
 // findings.
 import ./calendar { date, ticks_per_week }
 import ./diary { Move, encore, noon, rise, set, wandering }

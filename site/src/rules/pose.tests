@@ -19,7 +19,7 @@ test "it's day in the pictures just when the record has the sun up" (throw: Thro
   expect_days_as_recorded(throw)
 }
 
-test "that goes for a sun that starts on the horizon, or stays there" {
+test "the pictures and the record agree about a sun that starts on the horizon, or stays there" {
   (heading, spin) = each((90, 100), (90, 99), (90, 101), (270, -100), (270, -99), (270, -101))
   expect_days_as_recorded(Throw { speed: 300, heading, spin, cottage: each(90, 270) })
 }

@@ -1,7 +1,5 @@
-import test_tabs { BrowserTab, css, wait }
-import ../playing {
-  headline, marks, open_page, open_phone, purse, readings, scrolled, swipe, text_of,
-}
+import test_tabs { BrowserTab, css }
+import ../playing { marks, open_page, open_phone, purse, readings, scrolled, swipe }
 import ../rules/throws { mercury }
 
 with test_tabs
@@ -13,6 +11,31 @@ const spin_slider = "#knob-spin"
 fn along(tab: BrowserTab, fraction: F64) -> (F64, F64) {
   box = tab.bounding_box(css(spin_slider))
   (fraction * box.width, box.height / 2.0)
+}
+
+test "the sliders set the throw, and say what it is" {
+  tab = open_page()
+  tab.type("Speed", "267")
+  tab.type("Heading", "90")
+  tab.type("Spin", "150")
+  tab.type("Cottage", "100")
+  expect tab.texts(css(".reading")) == ["26.7 km/s", "90°", "1.50 turns a year", "starts at 06:40"]
+  tab.type("Heading", "270")
+  expect tab.is_visible("1.50 a year, backspin")
+}
+
+test "a nudge wraps an angle round, but stops at the end of a speed or a spin" {
+  tab = open_page()
+  tab.type("Speed", "500")
+  tab.type("Heading", "359")
+  tab.type("Spin", "-400")
+  tab.type("Cottage", "0")
+  for button in ["Increase speed", "Increase heading", "Decrease spin", "Decrease cottage"] {
+    tab.click(button)
+  }
+
+  expect tab.texts(css(".reading"))
+    == ["50.0 km/s", "0°", "4.00 a year, backspin", "starts at 23:56"]
 }
 
 test "a swipe up from a slider scrolls, and the flight goes on to be paid" {

@@ -46,7 +46,7 @@ test "the words put the pink where every picture has it, whatever the throw" (th
   }
 }
 
-test "that goes for each side of one turn a year, on round orbits and stretched ones" {
+test "the words fit the pink on each side of one turn a year, on round orbits and stretched ones" {
   (speed, heading) = (each(150, 299, 300, 301, 370), each(62, 90, 270, 298))
   for spin in [-101, -100, -99, -50, -1, 0, 1, 50, 99, 100, 101] {
     expect_words_to_fit(Throw { speed, heading, spin, cottage: 97 })

@@ -1,7 +1,7 @@
 // A throw brings the report's words into sight.
 import test_tabs { BrowserTab, css, wait }
-import ./playing { headline, landmarks, open_phone, open_verdict, scrolled, swipe, text_of }
-import ./rules/throws { mercury }
+import ../playing { headline, landmarks, open_phone, open_verdict, scrolled, swipe, text_of }
+import ../rules/throws { mercury }
 
 with test_tabs
 
@@ -28,7 +28,7 @@ test "on a phone, a fling at the star is reported in sight, once it's let go" {
   expect_report_and_space_in_sight(tab, "The planet hit the star")
 }
 
-test "so is a throw that stays in orbit, but its later lines and its verdict don't scroll" {
+test "on a phone, an orbit's opening line is brought into sight, but nothing later scrolls" {
   set_time_limit(120s)
   tab = open_phone(mercury)
   if each(false, true) {
@@ -69,7 +69,7 @@ fn throw_from(tab: BrowserTab, way: Way, down: F64) -> F64 {
   scrolled(tab) - before
 }
 
-test "however it's thrown, the page scrolls just enough to show the report's words" {
+test "however the planet is thrown, the page scrolls just enough to show the report's words" {
   set_time_limit(120s)
   (width, height) = each((390, 800), (320, 560), (800, 390), (1366, 768))
   tab = open_verdict(mercury, width, height)

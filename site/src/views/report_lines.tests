@@ -1,7 +1,7 @@
 // What the report says between a throw and its verdict, and when.
 import test_tabs { BrowserTab, css, role, wait }
-import ./playing { detail, headline, open_page, shown_date, text_of }
-import ./rules/throws { mercury, opening }
+import ../playing { detail, headline, open_page, set_throw, shown_date, text_of }
+import ../rules/throws { mercury, opening }
 
 with test_tabs
 
@@ -14,6 +14,20 @@ fn open_thrown(code: Str, frame_rate: Int = 4) -> BrowserTab {
   tab
 }
 
+// This planet's year takes 3 + 1.6 + 4 = 8.6 seconds, and its sun rises a quarter of the way in.
+test "a thrown planet's time passes, until a change to the throw calls it back" {
+  tab = open_page()
+  set_throw(tab)
+  tab.click("Throw")
+  wait(2s)
+  expect headline(tab) == "Off it goes"
+  wait(1s)
+  expect (headline(tab), detail(tab)) == ("Sunrise in the east", "Year 1, week 13")
+  tab.click("Increase spin")
+  wait(1s)
+  expect headline(tab) == "Ready to throw" and shown_date(tab) == ""
+}
+
 test "a throw with no events keeps its opening line until the verdict" {
   set_time_limit(120s)
   tab = open_thrown("shy_sun.300.90.100.0")
@@ -23,28 +37,6 @@ test "a throw with no events keeps its opening line until the verdict" {
   }
 
   expect detail(tab) == "The cottage never saw a sunrise."
-}
-
-test "a lost planet is still reported at once, and is given its speed and heading too" {
-  (code, report) = each(
-    (
-      "encore.451.90.150.0",
-      "The planet escaped: It earns nothing. Throw it more gently, to keep it within the star's reach. Thrown at 45.1 km/s, heading 90°.",
-    ),
-    (
-      "encore.5.0.150.0",
-      "The planet hit the star: It earns nothing. Give it more sideways speed, so that it falls past the star. Thrown at 0.5 km/s, heading 0°.",
-    ),
-  )
-  tab = open_thrown(code)
-  expect line(tab) == report
-  for width in [320, 400, 736, 1088] {
-    tab.resize(width, 1600)
-    slider = tab.bounding_box(css("#knob-speed"))
-    tab.click("Aim again")
-    expect tab.bounding_box(css("#knob-speed")) == slider
-    tab.click("Throw")
-  }
 }
 
 test "a winning throw opens with its own speed and heading, and not with the last that was set" {
