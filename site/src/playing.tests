@@ -1,10 +1,6 @@
-// Steps that the page's tests share.
-import test_tabs { BrowserTab, TestColor, css, open_blank_tab, open_tab, wait }
-import ./draw/camera { Camera, arrow_tip }
-import ./rules/path { path_of }
-import ./rules/throw { Throw, start }
-import ./rules/throws { link_of }
-import ./rules/vector { Vector }
+// Helpers for opening the page, playing it and reading it back. gestures.tests has the drags.
+import test_tabs { BrowserTab, TestColor, css, open_blank_tab, open_tab }
+import ./rules/throw { Throw }
 
 pub fn open_page(address: Str = "/") -> BrowserTab {
   tab = open_tab(address)
@@ -24,28 +20,10 @@ pub fn open_phone(code: Str) -> BrowserTab {
 // How many pixels down the page is scrolled.
 pub fn scrolled(tab: BrowserTab) -> F64 { -tab.bounding_box(css("html")).y }
 
-// A negative `down` swipes up.
-pub fn swipe(tab: BrowserTab, target: Str, x: F64, y: F64, down: F64) {
-  tab.finger_down(css(target), x, y)
-  tab.finger_move(css(target), x, y + down)
-  tab.finger_up()
-}
+pub const mercury_readings = "26.7 km/s | 90° | 1.50 turns a year | starts at 00:00"
 
-// Pixels in the view from space.
-pub data Landmarks { star: Vector, planet: Vector, arrow_head: Vector }
-
-// This waits for the camera to settle on the link's throw.
-pub fn landmarks(tab: BrowserTab, code: Str) -> Landmarks {
-  wait(2s)
-  link = link_of(code)
-  box = tab.bounding_box(css("#orbit"))
-  lens = Camera.framing(link.throw, path_of(link.throw)).lens(Vector(box.width, box.height))
-  Landmarks {
-    star: lens.origin,
-    planet: lens.to_screen(start),
-    arrow_head: lens.to_screen(arrow_tip(link.throw)),
-  }
-}
+// The opening throw's readings, with the cottage moved to this time.
+pub fn starting_at(time: Str) -> Text { "30.0 km/s | 62° | 2.15 turns a year | starts at {time}" }
 
 pub fn set_throw(
   tab: BrowserTab,
@@ -68,23 +46,6 @@ pub fn readings(tab: BrowserTab) -> Text { text_of(tab, ".reading") }
 pub fn purse(tab: BrowserTab) -> Text { text_of(tab, ".purse") }
 pub fn shown_date(tab: BrowserTab) -> Text { text_of(tab, "#date") }
 
-// The pixel of the strips that stands for this time.
-pub fn place_of(tab: BrowserTab, year: Int, week: F64) -> (F64, F64) {
-  width = tab.bounding_box(css("#chart")).width
-  (48.0 + (width - 54.0) * week / 52.0, 40.0 * F64(year) - 20.0)
-}
-
-pub fn point_to_week(tab: BrowserTab, year: Int, week: F64) {
-  (x, y) = place_of(tab, year, week)
-  tab.point_at(css("#chart"), x, y)
-}
-
-pub fn click_week(tab: BrowserTab, year: Int, week: F64) {
-  point_to_week(tab, year, week)
-  tab.pointer_down()
-  tab.pointer_up()
-}
-
 // `across` and `down` are fractions of the canvas's size.
 pub fn color_in(tab: BrowserTab, canvas: Str, across: F64, down: F64) -> TestColor {
   box = tab.bounding_box(css(canvas))
@@ -99,6 +60,14 @@ pub fn choose(tab: BrowserTab, title: Str) { tab.click(css("[role=tab]", showing
 pub fn throw_and_skip(tab: BrowserTab) {
   tab.click("Throw")
   tab.click("Skip to the verdict")
+}
+
+// This sun starts at 00:40 and goes round once a year, so it rises after 80 / 360 of 52 weeks.
+pub fn throw_plain_planet() -> BrowserTab {
+  tab = open_page()
+  set_throw(tab, cottage: 10)
+  tab.click("Throw")
+  tab
 }
 
 pub fn open_verdict(code: Str, width: Int = 1280, height: Int = 800) -> BrowserTab {

@@ -1,7 +1,8 @@
 // What a reload brings back.
 import test_tabs { BrowserTab, css, wait }
 import ./playing {
-  choose, headline, open_page, purse, readings, set_throw, shown_date, text_of, throw_and_skip,
+  choose, headline, mercury_readings, open_page, purse, readings, set_throw, shown_date, text_of,
+  throw_and_skip,
 }
 import ./rules/commissions { Commission }
 import ./rules/link { Link }
@@ -12,8 +13,7 @@ with test_tabs
 
 const opening_setting = "A double sunrise | 30.0 km/s | 62° | 2.15 turns a year | starts at 06:28"
 
-const mercury_setting =
-  "An encore at each end | 26.7 km/s | 90° | 1.50 turns a year | starts at 00:00"
+const mercury_setting = "An encore at each end | {mercury_readings}"
 
 fn setting(tab: BrowserTab) -> Text {
   "{text_of(tab, "[aria-selected=true] .title")} | {readings(tab)}"

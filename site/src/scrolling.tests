@@ -1,12 +1,14 @@
 // Scrolling the page changes nothing in the game, wherever the finger lands and whenever.
 import random
 import test_tabs { BrowserTab, css }
+import ./gestures { along_spin, landmarks, spin_slider, swipe }
+import ./playing {
+  Stage, headline, marks, mercury_readings, open_phone, play_to, purse, readings, scrolled,
+  shown_date, text_of,
+}
 import ./rules/link { Link }
 import ./rules/throws { mercury, mercury_throw }
 import ./rules/vector { Vector }
-import ./playing {
-  Stage, landmarks, marks, open_phone, play_to, readings, scrolled, shown_date, text_of,
-}
 
 with test_tabs
 
@@ -106,4 +108,48 @@ test "a finger within a fingertip of the arrow or the planet aims any way, and n
       expect state(tab) == before
     }
   }
+}
+
+test "a swipe up from empty space only scrolls, in hand, in flight and at the verdict" {
+  tab = open_phone(mercury)
+  for (step, report) in [
+    ("", "Ready to throw"),
+    ("Throw", "Off it goes"),
+    ("Skip to the verdict", "Commission fulfilled"),
+  ] {
+    if step != "" { tab.tap(step) }
+    before = scrolled(tab)
+    swipe(tab, "#orbit", 60.0, tab.bounding_box(css("#orbit")).height - 60.0, -60.0)
+    expect readings(tab).starts_with("26.7 km/s | 90°") and headline(tab) == report
+    expect scrolled(tab) > before
+  }
+}
+
+test "a swipe up from a slider scrolls, and the flight goes on to be paid" {
+  tab = open_phone("encore.267.90.151.0")
+  tab.tap("Decrease spin")
+  tab.tap("Throw")
+  swipe(tab, ".report", 20.0, 20.0, 120.0)
+  (before, (x, y)) = (scrolled(tab), along_spin(tab, 0.3))
+  always(
+    () => readings(tab) == mercury_readings and tab.value("Spin") == "150",
+    () => swipe(tab, spin_slider, x, y, -200.0),
+  )
+  expect scrolled(tab) > before and tab.is_visible("Pause")
+  tab.tap("Skip to the verdict")
+  expect purse(tab) == "50 of 200 crowns" and marks(tab).size == 6
+  tab.reload()
+  expect readings(tab) == mercury_readings
+}
+
+test "a finger that lands on a slider while the page is moving isn't a tap" {
+  tab = open_phone(mercury)
+  swipe(tab, "#sky", 100.0, 100.0, -500.0)
+  tab.finger_down(css("#sky"), 100.0, 100.0)
+  tab.finger_move(css("#sky"), 100.0, 50.0)
+  (x, y) = along_spin(tab, 0.3)
+  tab.finger_down(css(spin_slider), x, y, finger: 2)
+  tab.finger_up(finger: 2)
+  tab.finger_up()
+  expect readings(tab) == mercury_readings
 }

@@ -1,6 +1,6 @@
 // How the address and the tab's storage share the job. reloading.tests has what a player sees.
 import test_tabs { css, open_blank_tab }
-import ./playing { open_page, readings }
+import ./playing { open_page }
 import ./rules/throws { mercury }
 
 with test_tabs
@@ -36,30 +36,6 @@ test "an unreadable link gets its notice until a throw is set in its place" {
   tab.click("Decrease spin")
   tab.reload()
   expect tab.value("Spin") == "214" and not tab.is_visible(notice)
-}
-
-type Interruption = escape | lost_touch | window_left | reload
-
-test "a drag that isn't finished leaves no trace, however it ends" {
-  set_time_limit(120s)
-  (tab, target) = (open_page(linked), css(each("#orbit", "#dial", "#knob-spin")))
-  before = readings(tab)
-  tab.finger_down(target, 60.0, 20.0)
-  tab.finger_move(target, 140.0, 60.0)
-  expect readings(tab) != before
-  match each(Interruption.all) {
-    :escape => tab.press("escape")
-    :lost_touch => tab.cancel_touch()
-    :window_left => {
-      tab.hide()
-      tab.show()
-    }
-    :reload => {}
-  }
-
-  tab.reload()
-  expect (readings(tab), tab.address()) == (before, linked)
-  expect tab.stored_keys(:session).is_empty()
 }
 
 test "Back from a link returns to the throw that was being tuned" {

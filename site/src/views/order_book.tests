@@ -1,6 +1,7 @@
 import test_tabs { BrowserTab, css, wait }
+import ../gestures { click_week }
 import ../playing {
-  choose, click_week, detail, headline, open_page, purse, readings, set_throw, shown_date, text_of,
+  choose, detail, headline, open_page, purse, readings, set_throw, shown_date, text_of,
   throw_and_skip,
 }
 

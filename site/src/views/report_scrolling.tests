@@ -1,6 +1,7 @@
 // A throw brings the report's words into sight.
 import test_tabs { BrowserTab, css, wait }
-import ../playing { headline, landmarks, open_phone, open_verdict, scrolled, swipe, text_of }
+import ../gestures { landmarks, swipe }
+import ../playing { headline, open_phone, open_verdict, scrolled, text_of }
 import ../rules/throws { mercury }
 
 with test_tabs

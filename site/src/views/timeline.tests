@@ -1,7 +1,8 @@
 import test_tabs { BrowserTab, TestColor, css, wait }
+import ../gestures { click_week, place_of, point_to_week }
 import ../playing {
-  click_week, detail, headline, is_in_list, is_pink, marks, open_page, open_verdict, place_of,
-  point_to_week, set_throw, shown_date, text_of,
+  detail, headline, is_in_list, is_pink, marks, open_page, open_verdict, set_throw, shown_date,
+  text_of, throw_plain_planet,
 }
 import ../rules/throws { mercury }
 
@@ -15,14 +16,6 @@ fn go_to(tab: BrowserTab, year: Int, week: F64) {
 fn color_of(tab: BrowserTab, year: Int, week: F64, above: F64 = 0.0) -> TestColor {
   (x, y) = place_of(tab, year, week)
   tab.color_at(css("#chart"), x, y - above)
-}
-
-// This sun starts at 00:40 and goes round once a year, so it rises after 80 / 360 of 52 weeks.
-fn throw_plain_planet() -> BrowserTab {
-  tab = open_page()
-  set_throw(tab, cottage: 10)
-  tab.click("Throw")
-  tab
 }
 
 test "the list has what's been seen so far, and keeps it when time is wound back" {
@@ -74,27 +67,6 @@ test "time follows a drag until it's let go, and the arrow keys move it a week" 
   expect shown_date(tab) == "Year 3, week 21"
   tab.press_in("Time", "left")
   expect shown_date(tab) == "Year 3, week 20"
-}
-
-test "leaving the window lets go of time, since the button may come up elsewhere" {
-  tab = throw_plain_planet()
-  point_to_week(tab, 1, 5.5)
-  tab.pointer_down()
-  tab.hide()
-  tab.show()
-  point_to_week(tab, 3, 20.5)
-  expect shown_date(tab) == "Year 1, week 6"
-}
-
-test "a second finger on the timeline doesn't move time, or end the first one's drag" {
-  (tab, chart) = (throw_plain_planet(), css("#chart"))
-  tab.finger_down(chart, place_of(tab, 1, 5.5).0, 20.0)
-  tab.finger_move(chart, place_of(tab, 1, 15.5).0, 20.0)
-  tab.finger_down(chart, place_of(tab, 3, 40.5).0, 100.0, finger: 2)
-  tab.finger_up(finger: 2)
-  expect shown_date(tab) == "Year 1, week 16"
-  tab.finger_move(chart, place_of(tab, 1, 25.5).0, 20.0)
-  expect shown_date(tab) == "Year 1, week 26"
 }
 
 // A second at four times the speed is 4 / 8.6 of this planet's year, or 24.2 weeks.

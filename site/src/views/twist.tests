@@ -1,31 +1,13 @@
 import random
 import test_tabs { BrowserTab, css, wait }
+import ../gestures { drag_round, pixel_in_close_up }
 import ../playing {
-  Stage, color_in, headline, marks, open_page, open_verdict, play_to, readings, set_throw,
-  throw_and_skip,
+  Stage, color_in, headline, open_page, open_verdict, play_to, readings, set_throw, starting_at,
 }
 import ../rules/throw { first_throw }
 import ../rules/throws { opening, watch }
 
 with test_tabs
-
-// `place` is from the middle, in fractions of the width, with y pointing up.
-fn pixel_at(place: Vector, width: F64) -> Vector { (Vector(0.5, 0.5) + place.flipped()) * width }
-
-// `reach` is the distance from the middle, as a fraction of the width.
-fn hold_round(tab: BrowserTab, reach: F64, degrees: [Int]) {
-  width = tab.bounding_box(css("#dial")).width
-  for i, angle in degrees {
-    at = pixel_at(Vector.polar(reach, F64(angle).to_radians()), width)
-    tab.point_at(css("#dial"), at.x, at.y)
-    if i == 0 { tab.pointer_down() }
-  }
-}
-
-fn drag_round(tab: BrowserTab, reach: F64, degrees: [Int]) {
-  hold_round(tab, reach, degrees)
-  tab.pointer_up()
-}
 
 test "a twist adds as many turns as the hand made, up to the limit" {
   tab = open_page()
@@ -85,8 +67,6 @@ test "the cottage is drawn where it's set, and the arrow winds from there the wa
   expect color_in(tab, "#dial", 0.745, 0.255).a < 50
 }
 
-fn starting_at(time: Str) -> Text { "30.0 km/s | 62° | 2.15 turns a year | starts at {time}" }
-
 // The cottage starts at 97°, and turns 774° a year. So it's at 259° in the end, and at 178° half
 // way through year 2.
 test "after a flight, a nudge to the cottage moves its start by just that much" {
@@ -96,21 +76,6 @@ test "after a flight, a nudge to the cottage moves its start by just that much" 
   for _ in 0..weeks_back { tab.press_in("Time", "left") }
   drag_round(tab, 0.23, [shown, shown - 8])
   expect readings(tab) == starting_at("05:56")
-}
-
-test "the verdict's advice can be followed in the close-up, and Escape takes that back" {
-  tab = open_verdict(opening, 1366, 768)
-  hold_round(tab, 0.23, [259, 240, 213])
-  tab.press("escape")
-  tab.pointer_up()
-  expect (readings(tab), headline(tab)) == (starting_at("06:28"), "Ready to throw")
-
-  throw_and_skip(tab)
-  drag_round(tab, 0.23, [259, 240, 213])
-  expect readings(tab) == starting_at("03:24")
-  throw_and_skip(tab)
-  expect headline(tab) == "Commission fulfilled"
-  expect marks(tab) == ["Year 1, week 37", "Year 1, week 43", "Year 1, week 51"]
 }
 
 test "a cottage that's held by its edge doesn't jump to the pointer" {
@@ -148,7 +113,7 @@ test "the start moves by the angle dragged, whenever and wherever the cottage is
     shown = show_cottage(tab, stage, edit chance).to_radians()
     held = Vector.polar(0.228, shown) + Vector.polar(0.12 * chance.float(), tau * chance.float())
     let_go = Vector.polar(held.length(), held.angle() + F64(degrees).to_radians())
-    (from, to) = (pixel_at(held, width), pixel_at(let_go, width))
+    (from, to) = (pixel_in_close_up(held, width), pixel_in_close_up(let_go, width))
     tab.finger_down(dial, from.x, from.y)
     wait(500ms)
     tab.finger_move(dial, to.x, to.y)
