@@ -1,7 +1,7 @@
 // Which pointer a drag follows, whichever picture or slider it's in.
 import test_tabs { css }
 import ./gestures { drag_state, draggable, open_paused, place_of }
-import ./playing { open_page, shown_date, throw_plain_planet }
+import ./playing { open_page, readings, shown_date, starting_at, throw_plain_planet }
 
 with test_tabs
 
@@ -43,4 +43,15 @@ test "a second finger on the timeline doesn't move time, or end the first one's 
   expect shown_date(tab) == "Year 1, week 16"
   tab.finger_move(chart, place_of(tab, 1, 25.5).0, 20.0)
   expect shown_date(tab) == "Year 1, week 26"
+}
+
+test "one finger can drag time while another holds the planet" {
+  tab = open_paused()
+  tab.finger_down(css("#dial"), 60.0, 20.0)
+  tab.finger_down(css("#chart"), place_of(tab, 1, 5.5).0, 20.0, finger: 2)
+  tab.finger_move(css("#chart"), place_of(tab, 1, 15.5).0, 20.0, finger: 2)
+  expect drag_state(tab) == "{starting_at("06:28")} | Year 1, week 16"
+  tab.finger_up(finger: 2)
+  tab.finger_move(css("#dial"), 140.0, 20.0)
+  expect readings(tab) != starting_at("06:28")
 }

@@ -1,8 +1,9 @@
 // A drag that's cut short, by Escape, a lost touch, leaving the window or a reload.
 import test_tabs { css }
 import ./gestures {
-  along_spin, drag_round, drag_state, draggable, hold_round, open_paused, open_small_orbit,
-  point_in_space, point_to_week, pull_arrow_to, small_orbit, spin_slider,
+  along_spin, click_week, drag_round, drag_state, draggable, hold_round, open_paused,
+  open_small_orbit, place_of, point_in_space, point_to_week, pull_arrow_to, small_orbit,
+  spin_slider,
 }
 import ./playing {
   headline, marks, mercury_readings, open_page, open_verdict, readings, shown_date, starting_at,
@@ -116,4 +117,43 @@ test "leaving the window lets go of time, since the button may come up elsewhere
   tab.show()
   point_to_week(tab, 3, 20.5)
   expect shown_date(tab) == "Year 1, week 6"
+}
+
+test "Escape doesn't end a drag along the strips, or put time back" {
+  tab = open_page("/?throw={mercury}")
+  tab.click("Throw")
+  point_to_week(tab, 1, 5.5)
+  tab.pointer_down()
+  point_to_week(tab, 2, 20.5)
+  tab.press("escape")
+  expect shown_date(tab) == "Year 2, week 21"
+  point_to_week(tab, 3, 10.5)
+  tab.pointer_up()
+  expect shown_date(tab) == "Year 3, week 11"
+}
+
+test "a lost touch leaves time where it was dragged to, and frees the strips for another drag" {
+  tab = throw_plain_planet()
+  tab.finger_down(css("#chart"), place_of(tab, 1, 5.5).0, 20.0)
+  tab.finger_move(css("#chart"), place_of(tab, 1, 15.5).0, 20.0)
+  tab.cancel_touch()
+  expect shown_date(tab) == "Year 1, week 16"
+  click_week(tab, 2, 20.5)
+  expect shown_date(tab) == "Year 2, week 21"
+}
+
+test "Escape takes back a change that's made by less than a click's slip" {
+  tab = open_page()
+  if each(false, true) {
+    hold_round(tab, 0.23, [97, 99])
+  } else {
+    (x, y) = along_spin(tab, 0.3)
+    tab.point_at(css(spin_slider), x, y)
+    tab.pointer_down()
+  }
+
+  expect readings(tab) != starting_at("06:28")
+  tab.press("escape")
+  tab.pointer_up()
+  expect readings(tab) == starting_at("06:28")
 }

@@ -1,6 +1,7 @@
 // What the page makes of saved winnings, whatever state they're in.
 import test_tabs { BrowserTab, css, open_blank_tab }
-import ./playing { choose, detail, headline, purse, set_throw, text_of, throw_and_skip }
+import ./playing { choose, detail, headline, open_page, purse, set_throw, text_of, throw_and_skip }
+import ./rules/throws { mercury }
 
 with test_tabs
 
@@ -121,6 +122,23 @@ test "a win that can't be saved says so, and costs no earlier award" {
   expect purse(tab) == "60 of 200 crowns"
   expect tab.has_text(css("[role=alert]"), "couldn't be saved")
   expect tab.stored(:local, "ledger") == saved
+}
+
+test "a win that couldn't be saved is tried again at the next verdict, even if that's a miss" {
+  (has_second_verdict, crowns) = each((true, 50), (false, 0))
+  tab = open_page("/?throw={mercury}")
+  tab.set_storage_full(true)
+  throw_and_skip(tab)
+  expect purse(tab) == "50 of 200 crowns"
+  tab.set_storage_full(false)
+  tab.type("Spin", "300")
+  if has_second_verdict {
+    throw_and_skip(tab)
+    expect headline(tab) == "Not the day that was ordered"
+  }
+
+  tab.reload()
+  expect purse(tab) == "{crowns} of 200 crowns"
 }
 
 test "a tab whose save failed never erases another tab's win, and goes on saying that it can't save" {

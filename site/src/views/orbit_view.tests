@@ -47,3 +47,12 @@ test "a finger that pulls the arrow's head straight up throws the planet faster"
   swipe(tab, "#orbit", head.x, head.y, -10.0)
   expect (headline(tab), detail(tab)) == ("Off it goes", "Thrown at 31.1 km/s, heading 90°.")
 }
+
+test "a finger that drags sideways across empty space aims and throws" {
+  tab = open_phone(mercury)
+  planet = landmarks(tab, mercury).planet
+  tab.finger_down(css("#orbit"), planet.x - 60.0, planet.y + 73.0)
+  tab.finger_move(css("#orbit"), planet.x, planet.y + 73.0)
+  tab.finger_up()
+  expect (headline(tab), tab.value("Heading")) == ("Off it goes", "270")
+}

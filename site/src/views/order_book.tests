@@ -1,8 +1,8 @@
 import test_tabs { BrowserTab, css, wait }
 import ../gestures { click_week }
 import ../playing {
-  choose, detail, headline, open_page, purse, readings, set_throw, shown_date, text_of,
-  throw_and_skip,
+  choose, detail, headline, marks, open_page, purse, readings, set_throw, shown_date, starting_at,
+  text_of, throw_and_skip,
 }
 
 with test_tabs
@@ -14,13 +14,16 @@ fn aim_for_two_dawns() -> BrowserTab {
   tab
 }
 
+// This is the example in README.md.
 test "the first throw misses, and following its advice makes the sun rise twice" {
   tab = open_page()
   throw_and_skip(tab)
   expect detail(tab) == "The sun turned back, but never undid a sunrise. Try moving the cottage."
   expect purse(tab) == "0 of 200 crowns"
   tab.type("Cottage", "55")
+  expect readings(tab) == starting_at("03:40")
   throw_and_skip(tab)
+  expect headline(tab) == "Commission fulfilled" and marks(tab).size == 3
   expect detail(tab) == "“I got the pink on the second go!” You earn 20 crowns."
   expect purse(tab) == "20 of 200 crowns"
   expect text_of(tab, ".fee") == "Paid | 10 | 20 | 10 | 20 | 30 | 40 | 50"

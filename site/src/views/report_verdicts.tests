@@ -105,6 +105,9 @@ test "a reason gives the figures of its marks" {
       "The best noon filled 28% of its day. The order was for 40%.",
       4,
     ),
+    ("three_noons.300.90.110.75", "No day ran from a sunrise to a sunset.", 0),
+    ("lingering_noon.250.90.100.90", "There was no noon between a sunrise and a sunset.", 0),
+    ("endless_day.300.90.110.30", "The last sunrise came too late, in Year 2, week 35.", 1),
   )
   tab = open_verdict(code)
   expect detail(tab) == reason and marks(tab).size == count

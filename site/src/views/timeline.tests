@@ -1,8 +1,8 @@
 import test_tabs { BrowserTab, TestColor, css, wait }
 import ../gestures { click_week, place_of, point_to_week }
 import ../playing {
-  detail, headline, is_in_list, is_pink, marks, open_page, open_verdict, set_throw, shown_date,
-  text_of, throw_plain_planet,
+  choose, detail, headline, is_in_list, is_pink, marks, mercury_readings, open_page, open_phone,
+  open_verdict, readings, set_throw, shown_date, text_of, throw_and_skip, throw_plain_planet,
 }
 import ../rules/throws { mercury }
 
@@ -69,6 +69,18 @@ test "time follows a drag until it's let go, and the arrow keys move it a week" 
   expect shown_date(tab) == "Year 3, week 20"
 }
 
+test "a tap on the strips pauses time there, and leaves the throw alone" {
+  tab = open_phone(mercury)
+  tab.tap("Throw")
+  (x, y) = place_of(tab, 2, 24.5)
+  tab.finger_down(css("#chart"), x, y)
+  tab.finger_up()
+  wait(1s)
+  expect tab.is_visible("Play") and shown_date(tab) == "Year 2, week 25"
+  expect (headline(tab), detail(tab)) == ("The sun stops and turns east", "Year 2, week 24")
+  expect readings(tab) == mercury_readings
+}
+
 // A second at four times the speed is 4 / 8.6 of this planet's year, or 24.2 weeks.
 test "fast forward is four times as fast, and pause holds" {
   tab = throw_plain_planet()
@@ -79,6 +91,17 @@ test "fast forward is four times as fast, and pause holds" {
   tab.click("Pause")
   wait(1s)
   expect week_now(tab) - before is 24 | 25
+}
+
+test "fast forward stays on for another throw and another commission, until a reload" {
+  tab = open_page()
+  tab.click("Fast forward")
+  throw_and_skip(tab)
+  tab.click("Aim again")
+  choose(tab, "A shy sun")
+  expect tab.attribute("Fast forward", "aria-pressed") == "true"
+  tab.reload()
+  expect tab.attribute("Fast forward", "aria-pressed") == "false"
 }
 
 fn week_now(tab: BrowserTab) -> Int {

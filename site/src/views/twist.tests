@@ -1,11 +1,12 @@
 import random
 import test_tabs { BrowserTab, css, wait }
-import ../gestures { drag_round, pixel_in_close_up }
+import ../gestures { drag_round, pixel_in_close_up, swipe }
 import ../playing {
-  Stage, color_in, headline, open_page, open_verdict, play_to, readings, set_throw, starting_at,
+  Stage, color_in, headline, open_page, open_phone, open_verdict, play_to, readings, scrolled,
+  set_throw, starting_at,
 }
 import ../rules/throw { first_throw }
-import ../rules/throws { opening, watch }
+import ../rules/throws { mercury, opening, watch }
 
 with test_tabs
 
@@ -126,4 +127,13 @@ test "a click on the cottage leaves the verdict alone" {
   tab = open_verdict(opening)
   drag_round(tab, 0.23, [259, 259])
   expect (readings(tab), headline(tab)) == (starting_at("06:28"), "Not the day that was ordered")
+}
+
+test "a swipe up the close-up twists the planet, and doesn't scroll" {
+  tab = open_phone(mercury)
+  tab.scroll_by(css("body"), 0.0, tab.bounding_box(css("#dial")).y - 300.0)
+  (before, width) = (scrolled(tab), tab.bounding_box(css("#dial")).width)
+  swipe(tab, "#dial", 0.8 * width, 0.8 * width, -0.6 * width)
+  expect scrolled(tab) == before
+  expect readings(tab) == "26.7 km/s | 90° | 1.75 turns a year | starts at 00:00"
 }
