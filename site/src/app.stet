@@ -31,7 +31,11 @@ claim never uses Ledger.settle except [game.settle]
 claim never uses Storage.set except [game.settle, tuning.keep]
 
 view Page() {
-  <div class="workshop dark" on.keydown.escape={hand.cancel()}>
+  <div
+    class="workshop dark"
+    on.keydown.escape={hand.put_throw_back()}
+    on.pointercancel={hand.lose(event)}
+  >
     <header>
       <h1>"Make the Sun Rise " <em>"Twice"</em></h1>
       <p class="premise">

@@ -1,113 +1,150 @@
-// The drag that's changing the throw, if there is one. Only one pointer can hold the planet at a
-// time, and a drag that's interrupted puts the throw back as it was.
+// Every drag on the page. A view passes its pointer's events to `grab`, `follow` and `release`, and
+// changes the throw in a drag only through `aim`. The ways in which drags differ are all here.
 import browser
 import ./game
 import ./rules/throw { Throw }
 import ./rules/vector { Vector }
-import ./swipe { Swipe }
+import ./swipe { Swipe, can_scroll }
 
-// A press that moves fewer pixels than this is only a click.
+// Each of these is held by one pointer at a time, and neither waits for the other. An interrupted
+// drag puts the throw back, but leaves time where it is.
+pub type Subject = throw | time
+
+// What a pointer can take hold of. A finger can scroll the page from a handle that `lets_scroll`.
+// One that `ignores_slip` takes a press that barely moves for a click, which changes nothing. The
+// cottage can't, since a degree there is less than a pixel.
+pub table Handle | subject: Subject | lets_scroll: Bool | ignores_slip: Bool {
+  arrow          | :throw           | false             | true
+  empty_space    | :throw           | true              | true
+  spin           | :throw           | false             | true
+  cottage        | :throw           | false             | false
+  speed_slider   | :throw           | true              | false
+  heading_slider | :throw           | true              | false
+  spin_slider    | :throw           | true              | false
+  cottage_slider | :throw           | true              | false
+  strips         | :time            | true              | false
+}
+
+// A press that moves fewer pixels than this has only slipped.
 const least_drag = 4.0
 
-pub type Handle = arrow | close_up | slider(name: Text)
+// How far a pointer has gone, which only `follow` decides. Putting the throw back can't undo
+// calling the planet back, so a finger that may be scrolling changes nothing until it has gone
+// sideways.
+pub type Stage = may_scroll | pressed | dragging
 
-// Putting the throw back can't undo calling the planet back. So a finger that may be scrolling the
-// page changes nothing until it has gone sideways.
-type Stage = may_scroll | pressed | dragging
+data Grip {
+  handle: Handle,
+  pointer: Int,
+  pressed_at: Vector,
+  stage: Stage,
+  before: Throw,
+  has_aimed: Bool = false,
+}
 
-data Grip { handle: Handle, pointer: Int, pressed_at: Vector, before: Throw, stage: Stage }
+// Whether there's anything to take back.
+fn Grip.is_under_way(self) -> Bool { @stage == :dragging or @has_aimed }
 
-var grip: Grip? = none
+var grips = Map<Subject, Grip>()
 
-pub live held: Handle? = @grip?.handle
+// What the throw is being held by, and whether that's a finger that may yet tap or scroll.
+pub live held: Handle? = @grips.get(:throw)?.handle
+pub live may_scroll = @grips.get(:throw)?.stage == :may_scroll
 
 // The throw without any drag that could still be canceled.
-pub live settled_throw = if @grip is some(grip) and grip.stage == :dragging {
+pub live settled_throw = if @grips.get(:throw) is some(grip) and grip.is_under_way() {
   grip.before
 } else {
   game.throw
 }
 
 // Returns whether this press has taken hold.
-pub fn grab(event: PointerEvent, handle: Handle, may_scroll: Bool = false) -> Bool {
-  if event.button != 0 or (@grip is some(grip) and grip.pointer != event.id) { return false }
-  @grip = Grip {
+pub fn grab(event: PointerEvent, handle: Handle) -> Bool {
+  is_taken = @grips.get(handle.subject) is some(grip) and grip.pointer != event.id
+  if event.button != 0 or is_taken { return false }
+  @grips[handle.subject] = Grip {
     handle,
     pointer: event.id,
     pressed_at: Vector(event.x, event.y),
+    stage: if handle.lets_scroll and can_scroll(event) { :may_scroll } else { :pressed },
     before: game.throw,
-    stage: if may_scroll { :may_scroll } else { :pressed },
   }
 
   true
 }
 
-pub fn is_held_by(event: PointerEvent) -> Bool { grip_of(event) is not none }
-
-// Returns whether this move is part of a drag.
-pub fn drag(event: PointerEvent) -> Bool {
-  current = grip_of(event) else return false
-  travel = Vector(event.x, event.y) - current.pressed_at
-  stage: Stage = match (current.stage, Swipe.of(travel)) {
-    (:may_scroll, :up_or_down) => {
-      @grip = none
+// Returns whether the subject should move with this pointer.
+pub fn follow(event: PointerEvent, subject: Subject) -> Bool {
+  grip = grip_of(event, subject) else return false
+  travel = Vector(event.x, event.y) - grip.pressed_at
+  stage: Stage = match (grip.stage, Swipe.of(travel)) {
+    // A finger on the strips keeps its hold until the browser takes it away to scroll.
+    (:may_scroll, :up_or_down) if subject == :throw => {
+      let_go(subject)
       return false
     }
     (:may_scroll, :sideways) => :dragging
     (:pressed, _) if travel.length() >= least_drag => :dragging
-    else => current.stage
+    else => grip.stage
   }
 
-  @grip = Grip { ..current, stage }
-  stage == :dragging
+  @grips[subject] = Grip { ..grip, stage }
+  stage == :dragging or (stage == :pressed and not grip.handle.ignores_slip)
 }
 
-// Changes the throw as part of a drag, however short. Returns false if there can't be one yet.
-pub fn aim(changed: Throw) -> Bool {
-  current = @grip else return false
-  if current.stage == :may_scroll { return false }
-  @grip = Grip { ..current, stage: :dragging }
+// Changes the throw in a way that can be taken back, unless the finger may only be scrolling.
+pub fn aim(changed: Throw) {
+  grip = @grips.get(:throw) else return
+  if grip.stage == :may_scroll { return }
+  @grips[:throw] = Grip { ..grip, has_aimed: true }
   game.aim(changed)
-  true
 }
 
-// Returns whether this completes a drag.
-pub fn release(event: PointerEvent) -> Bool {
-  current = grip_of(event) else return false
-  @grip = none
-  current.stage == :dragging
+// Returns how far this pointer had gone, or none if it had no hold.
+pub fn release(event: PointerEvent, subject: Subject) -> Stage? {
+  grip = try grip_of(event, subject)
+  let_go(subject)
+  grip.stage
 }
 
-// This comes just after a finger's `grab`. The page may be moving already, under another finger or
-// by gliding on after a swipe. A touch that stops a glide is one that can't be canceled.
+// This comes just after a finger's `grab` in space or on a slider. The page may be moving already,
+// under another finger or by gliding on after a swipe. A touch that stops a glide is one that can't
+// be canceled. The strips don't call this, so there such a touch still moves time.
 pub fn land(touch: TouchEvent) {
-  stage = @grip?.stage else return
-  match stage {
-    :may_scroll => if touch.touches.size > 1 or not touch.cancelable { @grip = none }
+  grip = @grips.get(:throw) else return
+  if grip.is_under_way() { return }
+
+  if not touch.cancelable or (grip.stage == :may_scroll and touch.touches.size > 1) {
+    let_go(:throw)
+  } else if grip.stage == :pressed {
     // This finger has hold of something, so it mustn't scroll, whichever way it goes.
-    :pressed => if touch.cancelable { touch.prevent_default() } else { @grip = none }
-    :dragging => {}
+    touch.prevent_default()
   }
+}
+
+// Escape calls this, and so doesn't end a drag of time.
+pub fn put_throw_back() {
+  if @settled_throw != game.throw { game.aim(@settled_throw) }
+  let_go(:throw)
 }
 
 // The browser has taken this pointer away.
-pub fn slip(event: PointerEvent) {
-  if is_held_by(event) { cancel() }
-}
-
-pub fn cancel() {
-  if @settled_throw != game.throw { game.aim(@settled_throw) }
-  @grip = none
-}
-
-fn grip_of(event: PointerEvent) -> Grip? {
-  if @grip is some(grip) and grip.pointer == event.id { grip } else { none }
+pub fn lose(event: PointerEvent) {
+  if grip_of(event, :throw) is not none { put_throw_back() }
+  if grip_of(event, :time) is not none { let_go(:time) }
 }
 
 // A button that's let go in another window is never reported.
 task let_go_on_leaving {
   loop {
     await Window.wait_for(["blur"])
-    cancel()
+    put_throw_back()
+    let_go(:time)
   }
 }
+
+fn grip_of(event: PointerEvent, subject: Subject) -> Grip? {
+  if @grips.get(subject) is some(grip) and grip.pointer == event.id { grip } else { none }
+}
+
+fn let_go(subject: Subject) { _ = @grips.swap_remove(subject) }

@@ -10,7 +10,6 @@
 }
 
 .knob label { grid-area: 1 / 1 / 2 / 4; justify-self: start; font-size: 0.85rem; }
-.knob input { width: 100%; margin: 0; }
 
 .reading {
   grid-area: 1 / 1 / 2 / 4;

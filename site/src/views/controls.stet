@@ -1,19 +1,18 @@
 // The throw's four numbers, for fine adjustment and for playing by keyboard.
-import browser
 import icons { Icon }
 import ../game
-import ../hand
+import ../hand { Handle }
 import ../rules/planet { sundial }
 import ../rules/throw { Throw, top_speed, top_spin }
-import ../swipe { can_scroll }
 import ../words/narration { heading_reading, speed_reading }
+import ./slider { Slider }
 import ./twist { Twist }
 
-table Knob | label: Str | low: Int  | high: Int {
-  speed    | "Speed"    | 0         | top_speed
-  heading  | "Heading"  | 0         | 359
-  spin     | "Spin"     | -top_spin | top_spin
-  cottage  | "Cottage"  | 0         | 359
+table Knob | label: Str | low: Int  | high: Int | handle: Handle {
+  speed    | "Speed"    | 0         | top_speed | :speed_slider
+  heading  | "Heading"  | 0         | 359       | :heading_slider
+  spin     | "Spin"     | -top_spin | top_spin  | :spin_slider
+  cottage  | "Cottage"  | 0         | 359       | :cottage_slider
 }
 
 fn setting(throw: Throw, knob: Knob) -> Int {
@@ -54,52 +53,15 @@ pub view Controls() {
   <section class="controls panel" aria-label="The throw">
     <Twist/>
     <div class="knobs">
-      for knob in Knob.all { <Slider knob={knob}/> }
+      for knob in Knob.all { <KnobRow knob={knob}/> }
     </div>
   </section>
 }
 
-view Slider(knob: Knob) {
+view KnobRow(knob: Knob) {
   live current = setting(game.throw, knob)
-  live is_held = hand.held == :slider(knob.name)
-
-  // The browser moves a slider as soon as it's pressed, and goes on until it's let go, even while
-  // the page scrolls or once the drag is canceled. So the hand decides whether those values count.
-  var is_pressed = false
-
-  // The value under a finger that may be scrolling, which is set if that turns out to be a tap.
-  var tapped: Int? = none
 
   fn set(to: Int) { game.aim(adjusted(game.throw, knob, to)) }
-
-  fn press(event: PointerEvent) {
-    @is_pressed = true
-    @tapped = none
-    _ = hand.grab(event, :slider(knob.name), may_scroll: can_scroll(event))
-  }
-
-  // A finger that lands while another is scrolling has no pointer events.
-  fn land(touch: TouchEvent) {
-    @is_pressed = true
-    hand.land(touch)
-  }
-
-  fn slide(to: Int) {
-    if not @is_pressed {
-      set(to)
-    } else if @is_held and not hand.aim(adjusted(game.throw, knob, to)) {
-      @tapped = to
-    }
-  }
-
-  fn lift(event: PointerEvent) {
-    if @is_held and @tapped is some(to) { set(to) }
-    _ = hand.release(event)
-    forget_press()
-  }
-
-  // A finger that scrolls has no pointerup, and nor has a button that's let go in another window.
-  fn forget_press() { @is_pressed = @is_held }
 
   <div class="knob">
     <label for="knob-{knob.name}">{knob.label}</label>
@@ -107,22 +69,15 @@ view Slider(knob: Knob) {
     <button class="ghost icon small" aria-label="Decrease {knob.name}" on.click={set(@current - 1)}>
       <Icon name={icons.minus}/>
     </button>
-    <input
+    <Slider
       id="knob-{knob.name}"
-      type="range"
       min={knob.low}
       max={knob.high}
       aria-valuetext={reading(game.throw, knob)}
-      value={@current}
-      on.input={slide(value)}
-      on.pointerdown={press(event)}
-      on.pointermove={if hand.drag(event) { @tapped = none }}
-      on.pointerup={lift(event)}
-      on.pointercancel={hand.slip(event)}
-      on.touchend={forget_press()}
-      on.touchcancel={forget_press()}
-      on.keydown={if event.key != "Escape" { forget_press() }}
-      on.mount={element.on_touchstart(touch => land(touch), passive: false)}
+      handle={knob.handle}
+      current={@current}
+      on.set={set(value)}
+      on.pull={hand.aim(adjusted(game.throw, knob, value))}
     />
     <button class="ghost icon small" aria-label="Increase {knob.name}" on.click={set(@current + 1)}>
       <Icon name={icons.plus}/>

@@ -8,7 +8,6 @@ import ../rules/calendar { date }
 import ../rules/pose { seconds_to_lose }
 import ../rules/throw { start }
 import ../rules/vector { Vector }
-import ../swipe { can_scroll }
 import ../draw/frames { animate }
 
 // A fingertip's width, in pixels.
@@ -19,7 +18,7 @@ var camera = @framing
 
 fn draw(surface: Surface, seconds: F64) {
   // The camera holds still during a drag, or the arrow would slide out from under the pointer.
-  if hand.held != :arrow { @camera.glide(@framing, seconds) }
+  if hand.held is not some(:arrow | :empty_space) { @camera.glide(@framing, seconds) }
   space = Space { surface, lens: @camera.lens(surface.size()) }
   space.draw_star()
   match game.outcome {
@@ -39,14 +38,14 @@ fn grab(event: PointerEvent) {
   lens = @camera.lens(Vector(event.width, event.height))
   is_on_arrow =
     game.is_aiming and lens.distance_to_arrow(game.throw, Vector(event.x, event.y)) <= fingertip
-  _ = hand.grab(event, :arrow, may_scroll: can_scroll(event) and not is_on_arrow)
+  _ = hand.grab(event, if is_on_arrow { :arrow } else { :empty_space })
 }
 
 fn pull_arrow(event: PointerEvent) {
-  if not hand.drag(event) { return }
+  if not hand.follow(event, :throw) { return }
 
   tip = @camera.lens(Vector(event.width, event.height)).to_space(Vector(event.x, event.y))
-  game.aim(game.throw.with_velocity((tip - start) / arrow_scale))
+  hand.aim(game.throw.with_velocity((tip - start) / arrow_scale))
 }
 
 pub view OrbitView() {
@@ -57,8 +56,7 @@ pub view OrbitView() {
       aria-label="The planet's path past its star"
       on.pointerdown={grab(event)}
       on.pointermove={pull_arrow(event)}
-      on.pointerup={if hand.release(event) { game.launch() }}
-      on.pointercancel={hand.slip(event)}
+      on.pointerup={if hand.release(event, :throw) == :dragging { game.launch() }}
       on.mount={
         element.on_touchstart(touch => hand.land(touch), passive: false)
         await animate(element, (surface, seconds) => draw(surface, seconds))

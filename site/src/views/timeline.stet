@@ -6,11 +6,11 @@ import ../draw/chart { draw_chart, tick_at }
 import ../draw/frames { animate }
 import ../draw/surface { Surface }
 import ../game
+import ../hand
 import ../rules/calendar { date, last_tick, ticks_per_week }
 import ../rules/record { Sight }
 import ../rules/track { between }
 import ../rules/vector { Vector }
-import ../swipe { Swipe, can_scroll }
 import ../words/narration { about_marks, describe }
 
 pub view Timeline() {
@@ -64,20 +64,6 @@ fn step(weeks: Int) {
 }
 
 view Chart() {
-  // The pointer that's dragging time, if there is one.
-  var scrubber: Int? = none
-
-  // Where that pointer landed, for as long as it may only be scrolling the page.
-  var landing: Vector? = none
-
-  // A button that's let go in another window is never reported.
-  task let_go_on_leaving {
-    loop {
-      await Window.wait_for(["blur"])
-      @scrubber = none
-    }
-  }
-
   <canvas
     id="chart"
     role="slider"
@@ -90,24 +76,9 @@ view Chart() {
     aria-description={about_marks(game.marks)}
     on.keydown.left.prevent={step(-1)}
     on.keydown.right.prevent={step(1)}
-    on.pointerdown={
-      if event.button != 0 or (@scrubber is some(pointer) and pointer != event.id) { return }
-      @scrubber = event.id
-      @landing = if can_scroll(event) { Vector(event.x, event.y) } else { none }
-      if @landing is none { scrub(event) }
-    }
-    on.pointermove={
-      if @scrubber != event.id { return }
-      if @landing is some(at) and Swipe.of(Vector(event.x, event.y) - at) != :sideways { return }
-      @landing = none
-      scrub(event)
-    }
-    on.pointerup={
-      if @scrubber != event.id { return }
-      @scrubber = none
-      scrub(event)
-    }
-    on.pointercancel={if @scrubber == event.id { @scrubber = none }}
+    on.pointerdown={if hand.grab(event, :strips) and hand.follow(event, :time) { scrub(event) }}
+    on.pointermove={if hand.follow(event, :time) { scrub(event) }}
+    on.pointerup={if hand.release(event, :time) is not none { scrub(event) }}
     on.mount={await animate(element, (surface, _) => draw(surface))}
   ></canvas>
 }

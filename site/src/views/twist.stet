@@ -21,34 +21,31 @@ fn from_middle(event: PointerEvent) -> Vector? {
 }
 
 fn grab(event: PointerEvent) {
-  if not hand.grab(event, :close_up) { return }
-
   if is_on_cottage(Vector(event.x, event.y), Vector(event.width, event.height), game.pose)
       and from_middle(event) is some(offset) {
-    @hold = :cottage(F64(game.throw.cottage).to_radians() - offset.angle())
-  } else {
+    lead = F64(game.throw.cottage).to_radians() - offset.angle()
+    if hand.grab(event, :cottage) { @hold = :cottage(lead) }
+  } else if hand.grab(event, :spin) {
     @hold = :spin(F64(game.throw.spin), from_middle(event))
   }
 }
 
-fn twist(event: PointerEvent) {
-  if not hand.is_held_by(event) { return }
+fn drag(event: PointerEvent) {
+  if not hand.follow(event, :throw) { return }
 
-  is_drag = hand.drag(event)
   match (@hold, from_middle(event)) {
     (:cottage(lead), some(offset)) => {
       moved = Throw { ..game.throw, cottage: degrees_of(Vector.polar(1.0, offset.angle() + lead)) }
 
-      // A degree is less than a pixel here, so even the shortest move counts.
-      if moved != game.throw { _ = hand.aim(moved) }
+      // Aiming calls the planet back, so a move within the same degree is left out.
+      if moved != game.throw { hand.aim(moved) }
     }
     (:cottage(_), none) => {}
-    _ if not is_drag => {}
     (:spin(wound, some(last)), some(offset)) => {
       turned = (offset.angle() - last.angle() + pi).floor_mod(tau) - pi
       spin = (wound + 100.0 * turned / tau).clamp(-F64(top_spin), F64(top_spin))
       @hold = :spin(spin, offset)
-      game.aim(Throw { ..game.throw, spin: spin.round().to_int_clamped(-top_spin, top_spin) })
+      hand.aim(Throw { ..game.throw, spin: spin.round().to_int_clamped(-top_spin, top_spin) })
     }
     (:spin(wound, _), offset) => @hold = :spin(wound, offset)
   }
@@ -61,9 +58,8 @@ pub view Twist() {
       role="img"
       aria-label="The planet close up, with its spin"
       on.pointerdown={grab(event)}
-      on.pointermove={twist(event)}
-      on.pointerup={_ = hand.release(event)}
-      on.pointercancel={hand.slip(event)}
+      on.pointermove={drag(event)}
+      on.pointerup={_ = hand.release(event, :throw)}
       on.mount={await animate(element, (surface, _) => draw_dial(surface, game.throw, game.pose))}
     ></canvas>
     <p class="tip">"Drag round it to twist, or move the cottage"</p>
