@@ -2,7 +2,7 @@
 // and knows nothing of the throw that made them.
 import json { Json }
 import ./calendar { year_of }
-import ./findings { crossings, dawns_by_year, is_double_sunrise, is_double_sunset, spans }
+import ./findings { crossings, dawns_by_year }
 import ./record { Event }
 import ./terms
 
@@ -21,7 +21,6 @@ pub Commission is Json
 
 pub const first_commission = Commission.double_sunrise
 pub const all_fees = Commission.all.sum(commission => Int(commission.fee))
-pub const lingering_percent = 40
 
 pub fn Commission.is_met(self, events: [Event]) -> Bool {
   claim if self == :double_sunrise { result == terms.double_sunrise(events) }
@@ -39,46 +38,18 @@ pub fn Commission.is_met(self, events: [Event]) -> Bool {
   }
 
   match self {
-    :double_sunrise => has_double_sunrise(crossings(events))
+    :double_sunrise => findings.first_double_sunrise(crossings(events)) is not none
     :two_dawns => has_two_dawns_a_year(events)
-    :lingering_noon => has_lingering_noon(events)
+    :lingering_noon => findings.first_lingering_noon(events) is not none
     :western_dawn => has_dawn_each_year(events) and findings.first_eastern_dawn(events) is none
     :shy_sun => has_dawn_each_year(events) and findings.first_noon(events) is none
     :endless_day =>
       crossings(events).last() is some(last) and last.is_sunrise() and year_of(last.at) == 1
-    :three_noons => findings.most_noons_in_a_day(events) is some(noons) and noons >= 3
-    :encore => has_encore(crossings(events))
+    :three_noons => findings.first_day_of_three_noons(events) is not none
+    :encore => findings.first_encore(crossings(events)) is not none
   }
-}
-
-fn has_double_sunrise(crossings: [Event]) -> Bool {
-  for at in 0..crossings.size {
-    if is_double_sunrise(crossings, at) { return true }
-  }
-
-  false
 }
 
 fn has_two_dawns_a_year(events: [Event]) -> Bool { dawns_by_year(events).all(dawns => dawns == 2) }
 
 fn has_dawn_each_year(events: [Event]) -> Bool { dawns_by_year(events).all(dawns => dawns > 0) }
-
-fn has_lingering_noon(events: [Event]) -> Bool {
-  claim result == terms.lingering_noon(events)
-
-  noons = spans(events, :noon)
-  spans(events, :day).any(
-    day => noons.any(
-      noon => day.holds(noon)
-        and 100 * noon.length(events) >= lingering_percent * day.length(events)
-    )
-  )
-}
-
-fn has_encore(crossings: [Event]) -> Bool {
-  for dusk in 3..crossings.size {
-    if is_double_sunrise(crossings, dusk - 3) and is_double_sunset(crossings, dusk) { return true }
-  }
-
-  false
-}

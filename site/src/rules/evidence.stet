@@ -1,7 +1,7 @@
 // The events that a verdict rests on, which the page marks. These never decide a verdict.
 import ./calendar { tenths_of_weeks }
-import ./commissions { Commission, lingering_percent }
-import ./findings { Span, crossings, is_double_sunrise, is_double_sunset, spans }
+import ./commissions { Commission }
+import ./findings { Noon, Span, crossings, is_double_sunrise, noons_in, spans }
 import ./record { Event, Sight }
 import ./terms
 
@@ -45,10 +45,24 @@ fn win_of(commission: Commission, events: [Event]) -> List<Event> {
   claim commission.is_met(result)
 
   match commission {
-    :double_sunrise => first_double_sunrise(crossings(events)) else panic("the terms were met")
-    :encore => first_encore(crossings(events)) else panic("the terms were met")
-    :lingering_noon => first_lingering_noon(events) else panic("the terms were met")
-    :three_noons => first_day_of_three_noons(events) else panic("the terms were met")
+    :double_sunrise => {
+      seen = crossings(events)
+      dawn = findings.first_double_sunrise(seen) else panic("the terms were met")
+      seen[dawn..dawn + 3]
+    }
+    :encore => {
+      seen = crossings(events)
+      dawn = findings.first_encore(seen) else panic("the terms were met")
+      seen[dawn..dawn + 6]
+    }
+    :lingering_noon => {
+      noon = findings.first_lingering_noon(events) else panic("the terms were met")
+      noon.marks(events)
+    }
+    :three_noons => {
+      day = findings.first_day_of_three_noons(events) else panic("the terms were met")
+      day_marks(events, day, spans(events, :noon))
+    }
     :endless_day => [last_crossing(events)]
     :two_dawns | :western_dawn | :shy_sun => sunrises(events)
   }
@@ -85,28 +99,6 @@ fn last_crossing(events: [Event]) -> Event {
 fn lapse(events: [Event], first: Event?, reason: Reason) -> Miss {
   event = first else return Miss { reason: :yearly_counts, marks: sunrises(events) }
   Miss { reason, marks: [event] }
-}
-
-fn first_double_sunrise(seen: [Event]) -> List<Event>? {
-  claim if result is some(marks) { marks.size == 3 and terms.double_sunrise(marks) }
-
-  for at in 0..seen.size {
-    if is_double_sunrise(seen, at) { return seen[at..at + 3] }
-  }
-
-  none
-}
-
-fn first_encore(seen: [Event]) -> List<Event>? {
-  claim if result is some(marks) { terms.encore(marks) }
-
-  for dusk in 3..seen.size {
-    if is_double_sunrise(seen, dusk - 3) and is_double_sunset(seen, dusk) {
-      return seen[dusk - 3..dusk + 3]
-    }
-  }
-
-  none
 }
 
 // Of the doubles that begin at these places, the earliest of those that read as the quickest.
@@ -146,19 +138,16 @@ fn missed_encore(events: [Event]) -> Miss {
   claim if not terms.encore(events) { not terms.encore(result.marks) }
 
   seen = crossings(events)
-  first = first_double_sunrise(seen) else return missed_double_sunrise(events)
+  dawn = findings.first_double_sunrise(seen) else return missed_double_sunrise(events)
   slow = quickest(
     seen,
     at => at >= 3
       and is_double_sunrise(seen, at - 3)
       and findings.sets_twice(seen[at], seen[at + 1], seen[at + 2]),
   )
-  dusk = slow else return Miss { reason: :no_double_sunset, marks: first }
+  dusk = slow else return Miss { reason: :no_double_sunset, marks: seen[dawn..dawn + 3] }
   Miss { reason: :slow_sunsets, marks: seen[dusk - 3..dusk + 3] }
 }
-
-// A whole noon, and the whole day that it's in.
-data Noon { span: Span, day: Span }
 
 fn noons_in_days(events: [Event]) -> List<Noon> {
   claim every noon in result {
@@ -176,19 +165,6 @@ fn noons_in_days(events: [Event]) -> List<Noon> {
   }
 
   found
-}
-
-fn Noon.marks(self, events: [Event]) -> List<Event> {
-  [events[@day.first], events[@span.first], events[@span.last], events[@day.last]]
-}
-
-fn first_lingering_noon(events: [Event]) -> List<Event>? {
-  claim if result is some(marks) { terms.lingering_noon(marks) }
-
-  noon = try noons_in_days(events).first_where(
-    noon => 100 * noon.span.length(events) >= lingering_percent * noon.day.length(events)
-  )
-  noon.marks(events)
 }
 
 fn best_noon(events: [Event]) -> Miss {
@@ -209,11 +185,11 @@ fn day_marks(events: [Event], day: Span, noons: [Span]) -> List<Event> {
   proved require terms.is_day(events, day.first, day.last)
   proved require every noon in noons { terms.is_noon(events, noon.first, noon.last) }
   claim every mark in result { events.has(mark) }
-  claim terms.three_noons(result) == (noons.count(noon => day.holds(noon)) >= 3)
+  claim terms.three_noons(result) == (noons_in(day, noons) >= 3)
 
   var marks: List<Event> = [events[day.first]]
   for at, noon in noons {
-    invariant marks.size == 1 + 2 * noons[..at].count(earlier => day.holds(earlier))
+    invariant marks.size == 1 + 2 * noons_in(day, noons[..at])
 
     if day.holds(noon) { marks += [events[noon.first], events[noon.last]] }
   }
@@ -238,21 +214,12 @@ proof fn eight_marks_are_three_noons(marks: [Event]) {
   }
 }
 
-fn first_day_of_three_noons(events: [Event]) -> List<Event>? {
-  claim if result is some(marks) { terms.three_noons(marks) }
-
-  noons = spans(events, :noon)
-  day = try spans(events, :day).first_where(day => noons.count(noon => day.holds(noon)) >= 3)
-  day_marks(events, day, noons)
-}
-
 fn best_day(events: [Event]) -> Miss {
   claim if not terms.three_noons(events) { not terms.three_noons(result.marks) }
 
   noons = spans(events, :noon)
-  best = spans(events, :day).max_by(day => noons.count(noon => day.holds(noon)))
+  best = spans(events, :day).max_by(day => noons_in(day, noons))
     else return Miss { reason: :no_day }
-  prove findings.most_noons_in_a_day(events) is some(most)
-    and most >= noons.count(noon => best.holds(noon))
+  prove if noons_in(best, noons) >= 3 { findings.first_day_of_three_noons(events) is not none }
   Miss { reason: :few_noons, marks: day_marks(events, best, noons) }
 }

@@ -1,9 +1,11 @@
-// The things that a commission can look for in a list of events.
+// The things that a commission can look for in a list of events. The judge asks whether each is
+// there, and the evidence marks the one that's found.
 import ./calendar { ticks_per_week, year_of, years_watched }
 import ./record { Event }
 import ./terms
 
 pub const double_within = 26 * ticks_per_week
+pub const lingering_percent = 40
 
 pub fn crossings(events: [Event]) -> List<Event> { events.filter(event => event.is_crossing()) }
 
@@ -50,6 +52,31 @@ pub fn is_double_sunset(crossings: [Event], at: Size) -> Bool {
   at + 2 < crossings.size
     and sets_twice(crossings[at], crossings[at + 1], crossings[at + 2])
     and crossings[at + 2].at - crossings[at].at <= double_within
+}
+
+// This and `first_encore` return the position of the crossing with which it begins.
+pub fn first_double_sunrise(crossings: [Event]) -> Size? {
+  claim if result is some(at) {
+    at + 3 <= crossings.size and terms.double_sunrise(crossings[at..at + 3])
+  }
+
+  for at in 0..crossings.size {
+    if is_double_sunrise(crossings, at) { return at }
+  }
+
+  none
+}
+
+pub fn first_encore(crossings: [Event]) -> Size? {
+  claim if result is some(at) {
+    at + 6 <= crossings.size and terms.encore(crossings[at..at + 6])
+  }
+
+  for at in 0..crossings.size - 3 {
+    if is_double_sunrise(crossings, at) and is_double_sunset(crossings, at + 3) { return at }
+  }
+
+  none
 }
 
 // The positions in the list of the events with which something begins and ends.
@@ -102,22 +129,53 @@ pub fn spans(events: [Event], period: Period) -> List<Span> {
   found
 }
 
-pub fn most_noons_in_a_day(events: [Event]) -> Int? {
-  claim (result is some(most) and most >= 3) == terms.three_noons(events)
+// A whole noon, and the whole day that it's in.
+pub data Noon { span: Span, day: Span }
+
+pub fn Noon.marks(self, events: [Event]) -> List<Event> {
+  [events[@day.first], events[@span.first], events[@span.last], events[@day.last]]
+}
+
+pub fn first_lingering_noon(events: [Event]) -> Noon? {
+  claim (result is not none) == terms.lingering_noon(events)
+  claim if result is some(noon) { terms.lingering_noon(noon.marks(events)) }
+
+  (days, noons) = (spans(events, :day), spans(events, :noon))
+  prove days.any(day => noons.any(span => lingers(events, span, day)))
+    == terms.lingering_noon(events)
+  for day in days {
+    if noons.first_where(span => lingers(events, span, day)) is some(span) {
+      return Noon { span, day }
+    }
+  }
+
+  none
+}
+
+fn lingers(events: [Event], noon: Span, day: Span) -> Bool {
+  day.holds(noon) and 100 * noon.length(events) >= lingering_percent * day.length(events)
+}
+
+pub fn noons_in(day: Span, noons: [Span]) -> Size { noons.count(noon => day.holds(noon)) }
+
+pub fn first_day_of_three_noons(events: [Event]) -> Span? {
+  claim (result is not none) == terms.three_noons(events)
+  claim if result is some(day) {
+    terms.is_day(events, day.first, day.last) and noons_in(day, spans(events, :noon)) >= 3
+  }
 
   (days, noons) = (spans(events, :day), spans(events, :noon))
   prove every day in days {
-    (noons.count(noon => day.holds(noon)) >= 3)
-      == terms.has_three_noons(events, day.first, day.last)
+    (noons_in(day, noons) >= 3) == terms.has_three_noons(events, day.first, day.last)
   } by {
     counts_to_three(day, noons)
   }
 
-  days.map(day => noons.count(noon => day.holds(noon))).max()
+  days.first_where(day => noons_in(day, noons) >= 3)
 }
 
 proof fn counts_to_three(day: Span, noons: [Span]) {
-  spec count = noons.count(noon => day.holds(noon))
+  spec count = noons_in(day, noons)
   claim (count >= 1) == any i in 0..noons.size { day.holds(noons[i]) }
   claim (count >= 2) == any j in 0..noons.size {
     any i in 0..j { day.holds(noons[i]) and day.holds(noons[j]) }

@@ -1,10 +1,10 @@
 // Why a commission wasn't met, in words that help with the next throw. These never decide a
 // verdict.
 import ../rules/calendar { date, weeks }
-import ../rules/commissions { Commission, lingering_percent }
+import ../rules/commissions { Commission }
 import ../rules/cottage_search { place_for_double_sunrise }
 import ../rules/evidence { Miss, miss_of, noon_percent }
-import ../rules/findings { crossings, dawns_by_year, double_within }
+import ../rules/findings { crossings, dawns_by_year, double_within, lingering_percent }
 import ../rules/record { Event }
 import ../rules/throw { Throw }
 
