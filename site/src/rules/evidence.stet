@@ -1,26 +1,31 @@
-// The events that a verdict rests on, which the page marks. These never decide a verdict.
-import ./calendar { tenths_of_weeks }
+// The events that a verdict rests on, which the page marks, and the reason for a miss. These never
+// decide a verdict.
+import ./calendar { Tick, tenths_of_weeks }
 import ./commissions { Commission }
 import ./findings { Noon, Span, crossings, is_double_sunrise, noons_in, spans }
 import ./record { Event, Sight }
 import ./terms
 
+// A reason holds the dates and figures of its marks. words/remarks.stet puts it into words.
 pub type Reason =
   | no_sunrise
-  | slow_sunrises
+  | slow_sunrises(ticks: Int)
   | never_turned
-  | sank_back
+  | sank_and_rose_elsewhere(dawn: Tick)
+  | sank_for_good(dawn: Tick)
   | never_undid
-  | slow_sunsets
+  | slow_sunsets(ticks: Int)
+  | day_never_ended
   | no_double_sunset
-  | yearly_counts
-  | eastern_dawn
-  | stood_overhead
-  | short_noon
+  | yearly_counts(dawns: List<Int>)
+  | eastern_dawn(Tick)
+  | stood_overhead(Tick)
+  | short_noon(percent: Int)
   | no_noon
-  | sun_set
-  | late_sunrise
-  | few_noons
+  | sun_set(Tick)
+  | late_sunrise(Tick)
+  | few_noons(noons: Int)
+  | better_day_cut_short(noons: Int)
   | no_day
 
 // Why a commission wasn't met, and the events that the reason speaks of.
@@ -77,13 +82,20 @@ pub fn miss_of(commission: Commission, events: [Event]) -> Miss {
 
   match commission {
     :double_sunrise => missed_double_sunrise(events)
-    :two_dawns => Miss { reason: :yearly_counts, marks: sunrises(events) }
+    :two_dawns => wrong_counts(events)
     :lingering_noon => best_noon(events)
-    :western_dawn => lapse(events, findings.first_eastern_dawn(events), :eastern_dawn)
-    :shy_sun => lapse(events, findings.first_noon(events), :stood_overhead)
+    :western_dawn => {
+      dawn = findings.first_eastern_dawn(events) else return wrong_counts(events)
+      Miss { reason: :eastern_dawn(dawn.at), marks: [dawn] }
+    }
+    :shy_sun => {
+      noon = findings.first_noon(events) else return wrong_counts(events)
+      Miss { reason: :stood_overhead(noon.at), marks: [noon] }
+    }
     :endless_day => {
       last = last_crossing(events)
-      Miss { reason: if last.is_sunset() { :sun_set } else { :late_sunrise }, marks: [last] }
+      reason: Reason = if last.is_sunset() { :sun_set(last.at) } else { :late_sunrise(last.at) }
+      Miss { reason, marks: [last] }
     }
     :three_noons => best_day(events)
     :encore => missed_encore(events)
@@ -96,10 +108,13 @@ fn last_crossing(events: [Event]) -> Event {
   crossings(events).last() else panic("there was a sunrise")
 }
 
-fn lapse(events: [Event], first: Event?, reason: Reason) -> Miss {
-  event = first else return Miss { reason: :yearly_counts, marks: sunrises(events) }
-  Miss { reason, marks: [event] }
+fn wrong_counts(events: [Event]) -> Miss {
+  dawns = sunrises(events)
+  Miss { reason: :yearly_counts(findings.dawns_by_year(dawns)), marks: dawns }
 }
+
+// The ticks from the first crossing of a double to its third.
+fn time_taken(seen: [Event], double: Size) -> Int { seen[double + 2].at - seen[double].at }
 
 // Of the doubles that begin at these places, the earliest of those that read as the quickest.
 fn quickest(seen: [Event], begins_double: fn(Size) -> Bool) -> Size? {
@@ -108,7 +123,7 @@ fn quickest(seen: [Event], begins_double: fn(Size) -> Bool) -> Size? {
     if begins_double(at) { doubles.push(at) }
   }
 
-  doubles.min_by(at => tenths_of_weeks(seen[at + 2].at - seen[at].at))
+  doubles.min_by(at => tenths_of_weeks(time_taken(seen, at)))
 }
 
 fn missed_double_sunrise(events: [Event]) -> Miss {
@@ -119,14 +134,20 @@ fn missed_double_sunrise(events: [Event]) -> Miss {
   seen = crossings(events)
   if quickest(seen, at => findings.rises_twice(seen[at], seen[at + 1], seen[at + 2]))
       is some(dawn) {
-    return Miss { reason: :slow_sunrises, marks: seen[dawn..dawn + 3] }
+    return Miss { reason: :slow_sunrises(time_taken(seen, dawn)), marks: seen[dawn..dawn + 3] }
   }
 
   turns = events.filter(event => event.sight is :turn(_))
   if turns.is_empty() { return Miss { reason: :never_turned } }
   for i in 1..seen.size {
-    if findings.is_undone_sunrise(seen[i - 1], seen[i]) {
-      return Miss { reason: :sank_back, marks: [seen[i - 1], seen[i]] }
+    (rise, set) = (seen[i - 1], seen[i])
+    if not findings.is_undone_sunrise(rise, set) { continue }
+
+    // The sun never rose twice running on one horizon, so a next sunrise is on the other.
+    is_last = seen.last_where(event => event.is_sunrise()) == rise
+    return Miss {
+      reason: if is_last { :sank_for_good(rise.at) } else { :sank_and_rose_elsewhere(rise.at) },
+      marks: [rise, set],
     }
   }
 
@@ -145,8 +166,17 @@ fn missed_encore(events: [Event]) -> Miss {
       and is_double_sunrise(seen, at - 3)
       and findings.sets_twice(seen[at], seen[at + 1], seen[at + 2]),
   )
-  dusk = slow else return Miss { reason: :no_double_sunset, marks: seen[dawn..dawn + 3] }
-  Miss { reason: :slow_sunsets, marks: seen[dusk - 3..dusk + 3] }
+  dusk = slow else {
+    reason: Reason = if seen.last() == seen[dawn + 2] {
+      :day_never_ended
+    } else {
+      :no_double_sunset
+    }
+
+    return Miss { reason, marks: seen[dawn..dawn + 3] }
+  }
+
+  Miss { reason: :slow_sunsets(time_taken(seen, dusk)), marks: seen[dusk - 3..dusk + 3] }
 }
 
 fn noons_in_days(events: [Event]) -> List<Noon> {
@@ -170,15 +200,14 @@ fn noons_in_days(events: [Event]) -> List<Noon> {
 fn best_noon(events: [Event]) -> Miss {
   claim if not terms.lingering_noon(events) { not terms.lingering_noon(result.marks) }
 
-  best = noons_in_days(events).max_by(noon => noon_percent(noon.marks(events)))
+  best = noons_in_days(events).max_by(noon => noon_percent(noon, events))
     else return Miss { reason: :no_noon }
-  Miss { reason: :short_noon, marks: best.marks(events) }
+  Miss { reason: :short_noon(noon_percent(best, events)), marks: best.marks(events) }
 }
 
-// How much of its day a marked noon fills. This rounds down, so a miss never reads as enough.
-pub fn noon_percent(marks: [Event]) -> Int {
-  [dawn, begins, ends, dusk] = marks else panic("a noon has four marks")
-  100 * (ends.at - begins.at) / (dusk.at - dawn.at)
+// How much of its day a noon fills. This rounds down, so a miss never reads as enough.
+fn noon_percent(noon: Noon, events: [Event]) -> Int {
+  100 * noon.span.length(events) / noon.day.length(events)
 }
 
 fn day_marks(events: [Event], day: Span, noons: [Span]) -> List<Event> {
@@ -220,6 +249,28 @@ fn best_day(events: [Event]) -> Miss {
   noons = spans(events, :noon)
   best = spans(events, :day).max_by(day => noons_in(day, noons))
     else return Miss { reason: :no_day }
-  prove if noons_in(best, noons) >= 3 { findings.first_day_of_three_noons(events) is not none }
-  Miss { reason: :few_noons, marks: day_marks(events, best, noons) }
+  most = noons_in(best, noons)
+  prove if most >= 3 { findings.first_day_of_three_noons(events) is not none }
+  is_best_of_all = most == most_noons_in_any_daylight(events)
+  Miss {
+    reason: if is_best_of_all { :few_noons(most) } else { :better_day_cut_short(most) },
+    marks: day_marks(events, best, noons),
+  }
+}
+
+// Unlike the judge, this also counts the days and the noons that the watch cut short.
+fn most_noons_in_any_daylight(events: [Event]) -> Int {
+  var most = 0, noons = 0
+  for event in events {
+    match event.sight {
+      :sunrise(_) | :sunset(_) => noons = 0
+      :noon_begins => noons += 1
+      :noon_ends => noons = max(noons, 1)
+      :turn(_) => {}
+    }
+
+    most = max(most, noons)
+  }
+
+  most
 }
