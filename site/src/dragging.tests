@@ -25,8 +25,8 @@ test "a drag follows the finger that began it, and no other" {
 
 test "a finger that lands on a slider during another's drag doesn't move it" {
   tab = open_paused()
-  tab.finger_down(css("#dial"), 60.0, 20.0)
-  tab.finger_move(css("#dial"), 90.0, 20.0)
+  tab.finger_down(css("#close-up"), 60.0, 20.0)
+  tab.finger_move(css("#close-up"), 90.0, 20.0)
   held = drag_state(tab)
   tab.finger_down(css("#knob-speed"), 20.0, 10.0, finger: 2)
   tab.finger_move(css("#knob-speed"), 60.0, 10.0, finger: 2)
@@ -47,11 +47,11 @@ test "a second finger on the timeline doesn't move time, or end the first one's 
 
 test "one finger can drag time while another holds the planet" {
   tab = open_paused()
-  tab.finger_down(css("#dial"), 60.0, 20.0)
+  tab.finger_down(css("#close-up"), 60.0, 20.0)
   tab.finger_down(css("#chart"), place_of(tab, 1, 5.5).0, 20.0, finger: 2)
   tab.finger_move(css("#chart"), place_of(tab, 1, 15.5).0, 20.0, finger: 2)
   expect drag_state(tab) == "{starting_at("06:28")} | Year 1, week 16"
   tab.finger_up(finger: 2)
-  tab.finger_move(css("#dial"), 140.0, 20.0)
+  tab.finger_move(css("#close-up"), 140.0, 20.0)
   expect readings(tab) != starting_at("06:28")
 }

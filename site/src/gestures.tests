@@ -8,7 +8,7 @@ import ./rules/throws { link_of }
 import ./rules/vector { Vector }
 
 // The pictures that can be dragged in.
-pub const draggable = ["#orbit", "#dial", "#chart"]
+pub const draggable = ["#orbit", "#close-up", "#chart"]
 
 pub fn open_paused() -> BrowserTab {
   tab = open_page()
@@ -78,10 +78,10 @@ pub fn pixel_in_close_up(place: Vector, width: F64) -> Vector {
 
 // Goes round the close-up. `reach` is the distance from its middle, as a fraction of the width.
 pub fn hold_round(tab: BrowserTab, reach: F64, degrees: [Int]) {
-  width = tab.bounding_box(css("#dial")).width
+  width = tab.bounding_box(css("#close-up")).width
   for i, angle in degrees {
     at = pixel_in_close_up(Vector.polar(reach, F64(angle).to_radians()), width)
-    tab.point_at(css("#dial"), at.x, at.y)
+    tab.point_at(css("#close-up"), at.x, at.y)
     if i == 0 { tab.pointer_down() }
   }
 }

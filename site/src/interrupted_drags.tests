@@ -18,7 +18,7 @@ type Interruption = escape | lost_touch | window_left | reload
 test "a drag that isn't finished leaves no trace, however it ends" {
   set_time_limit(120s)
   linked = "/?throw=encore.267.90.155.0"
-  (tab, target) = (open_page(linked), css(each("#orbit", "#dial", "#knob-spin")))
+  (tab, target) = (open_page(linked), css(each("#orbit", "#close-up", "#knob-spin")))
   before = readings(tab)
   tab.finger_down(target, 60.0, 20.0)
   tab.finger_move(target, 140.0, 60.0)

@@ -138,7 +138,7 @@ fn take_step(tab: BrowserTab, step: Step) {
       set_throw(tab, speed: to.speed, heading: to.heading, spin: to.spin, cottage: to.cottage)
     :nudge => tab.click("Increase cottage")
     :fling | :twist => {
-      begin_drag(tab, if step == :fling { "#orbit" } else { "#dial" })
+      begin_drag(tab, if step == :fling { "#orbit" } else { "#close-up" })
       tab.pointer_up()
     }
     :cancel_drag | :copy_link_in_drag => {

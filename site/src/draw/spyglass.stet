@@ -1,4 +1,4 @@
-// A close-up of one horizon, through which a slight double sunrise or sunset can be seen.
+// An enlarged view of one horizon, in which a slight double sunrise or sunset can be seen.
 import ../rules/calendar { Tick }
 import ../rules/doubles { Double }
 import ../rules/pose { Pose }
@@ -13,9 +13,9 @@ import ./surface { Surface }
 const margin = 0.07
 
 // `horizon` is measured from the top, and the sun moves by `zoom` for each radian.
-data Lens { double: Double, horizon: F64, zoom: F64, sun_radius: F64 }
+data Optics { double: Double, horizon: F64, zoom: F64, sun_radius: F64 }
 
-fn Lens.new(double: Double) -> Lens {
+fn Optics.new(double: Double) -> Optics {
   // In the cottage's view, a radian near the horizon is less than 0.8 of the height. So there the
   // turns are fewer sun-widths apart than this.
   size = sun_size(Pose.in_orbit(double.planet, double.turns.0))
@@ -24,10 +24,10 @@ fn Lens.new(double: Double) -> Lens {
   sun_width = (1.0 - 2.0 * margin) / (widths_apart + 1.0)
   zoom = widths_apart * sun_width / double.swing()
   midway = (double.sun_height(double.turns.0) + double.sun_height(double.turns.1)) / 2.0
-  Lens { double, horizon: 0.5 + zoom * midway, zoom, sun_radius: sun_width / 2.0 }
+  Optics { double, horizon: 0.5 + zoom * midway, zoom, sun_radius: sun_width / 2.0 }
 }
 
-fn Lens.sun_from_top(self, tick: Tick) -> F64 { @horizon - @zoom * @double.sun_height(tick) }
+fn Optics.sun_from_top(self, tick: Tick) -> F64 { @horizon - @zoom * @double.sun_height(tick) }
 
 // The pixels that are left on each side of the glass, for its rim and a little sky.
 pub const inset = 8.0
@@ -50,10 +50,10 @@ pub fn Perch.clear_of(sun: Vector, sun_radius: F64, view_size: Vector) -> Perch 
 }
 
 pub fn draw_spyglass(surface: Surface, double: Double, now: Tick) {
-  (lens, size) = (Lens(double), surface.height)
+  (optics, size) = (Optics(double), surface.height)
   light = Light.at(Pose.in_orbit(double.planet, now).sun_height())
-  (horizon, radius) = (lens.horizon * size, lens.sun_radius * size)
-  sun = Vector(surface.width / 2.0, lens.sun_from_top(now) * size)
+  (horizon, radius) = (optics.horizon * size, optics.sun_radius * size)
+  sun = Vector(surface.width / 2.0, optics.sun_from_top(now) * size)
   face = light.sun.toward(hex(0xfffdf0), 0.8)
   surface.wash(0.0, horizon + 1.0, [light.middle, light.horizon])
   surface.glow(sun, 4.0 * radius, light.sun)

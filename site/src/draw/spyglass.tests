@@ -14,19 +14,20 @@ fn is_up(events: [Event], tick: Tick) -> Bool {
 }
 
 fn expect_true_view(double: Double, events: [Event]) {
-  lens = Lens(double)
+  optics = Optics(double)
   turns =
     events.filter(event => event.sight is :turn(_) and double.first <= event.at <= double.last)
-  [one, other] = turns.map(turn => lens.sun_from_top(turn.at)) else panic("a double has two turns")
-  expect (one - other).abs() >= 4.0 * lens.sun_radius
-  expect [one, other].all(place => lens.sun_radius < place < 1.0 - lens.sun_radius)
+  [one, other] =
+    turns.map(turn => optics.sun_from_top(turn.at)) else panic("a double has two turns")
+  expect (one - other).abs() >= 4.0 * optics.sun_radius
+  expect [one, other].all(place => optics.sun_radius < place < 1.0 - optics.sun_radius)
 
   (from, to) = (max(double.first - ticks_per_week, 0), min(double.last + ticks_per_week, last_tick))
   ticks = events.flat_map(event => [event.at - 1, event.at])
     + List.filled_by(21, i => from + (to - from) * i / 20)
   for tick in ticks {
     if from <= tick <= to {
-      expect (lens.sun_from_top(tick) < lens.horizon) == is_up(events, tick)
+      expect (optics.sun_from_top(tick) < optics.horizon) == is_up(events, tick)
     }
   }
 }

@@ -5,8 +5,8 @@ import ../hand { Handle }
 import ../rules/planet { sundial }
 import ../rules/throw { Throw, top_speed, top_spin }
 import ../words/narration { heading_reading, speed_reading }
+import ./close_up { CloseUp }
 import ./slider { Slider }
-import ./twist { Twist }
 
 table Knob | label: Str | low: Int  | high: Int | handle: Handle {
   speed    | "Speed"    | 0         | top_speed | :speed_slider
@@ -51,7 +51,7 @@ fn spin_reading(throw: Throw) -> Text {
 
 pub view Controls() {
   <section class="controls panel" aria-label="The throw">
-    <Twist/>
+    <CloseUp/>
     <div class="knobs">
       for knob in Knob.all { <KnobRow knob={knob}/> }
     </div>

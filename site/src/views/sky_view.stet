@@ -37,7 +37,7 @@ fn draw(surface: Surface, seconds: F64) {
   }
 }
 
-fn draw_close_up(surface: Surface) {
+fn draw_spied(surface: Surface) {
   if @spied is some(double) { draw_spyglass(surface, double, game.now) }
 }
 
@@ -60,7 +60,7 @@ pub view SkyView() {
           id="spyglass"
           role="img"
           aria-label="A spyglass on the {side.name}ern horizon, where the sun is {if @is_day { "up" } else { "down" }}"
-          on.mount={await animate(element, (surface, _) => draw_close_up(surface))}
+          on.mount={await animate(element, (surface, _) => draw_spied(surface))}
         ></canvas>
         <p aria-hidden="true">
           if side == :east { "← Eastern horizon" } else { "Western horizon →" }

@@ -22,10 +22,10 @@ test "a twist adds as many turns as the hand made, up to the limit" {
 test "pulling straight out from the middle twists nothing" {
   tab = open_page()
   set_throw(tab)
-  middle = tab.bounding_box(css("#dial")).width / 2.0
-  tab.point_at(css("#dial"), middle + 1.0, middle)
+  middle = tab.bounding_box(css("#close-up")).width / 2.0
+  tab.point_at(css("#close-up"), middle + 1.0, middle)
   tab.pointer_down()
-  tab.point_at(css("#dial"), middle - 50.0, middle)
+  tab.point_at(css("#close-up"), middle - 50.0, middle)
   tab.pointer_up()
   expect tab.value("Spin") == "200"
 }
@@ -35,13 +35,13 @@ test "only going round the planet twists it, and no move toward or away from its
   set_time_limit(120s)
   tab = open_page()
   set_throw(tab)
-  width = tab.bounding_box(css("#dial")).width
+  width = tab.bounding_box(css("#close-up")).width
   strokes: List<List<F64>> = [[0.0, 0.4], [-0.02, 0.4], [0.45, 0.0, 0.4], [-0.45, 0.0, 0.4]]
   for degrees in 0..360 by 45 {
     for stops in strokes {
       for i, reach in stops {
         at = (Vector(0.5, 0.5) + Vector.polar(reach, F64(degrees).to_radians())) * width
-        tab.point_at(css("#dial"), at.x, at.y)
+        tab.point_at(css("#close-up"), at.x, at.y)
         if i == 0 { tab.pointer_down() }
       }
 
@@ -62,10 +62,10 @@ test "the cottage is drawn where it's set, and the arrow winds from there the wa
   tab = open_page()
   set_throw(tab, spin: 25, cottage: 90)
   wait(500ms)
-  roof = color_in(tab, "#dial", 0.5, 0.245)
+  roof = color_in(tab, "#close-up", 0.5, 0.245)
   expect (roof.r, roof.g, roof.b) == (226, 96, 74)
-  expect color_in(tab, "#dial", 0.255, 0.255).a > 150
-  expect color_in(tab, "#dial", 0.745, 0.255).a < 50
+  expect color_in(tab, "#close-up", 0.255, 0.255).a > 150
+  expect color_in(tab, "#close-up", 0.745, 0.255).a < 50
 }
 
 // The cottage starts at 97°, and turns 774° a year. So it's at 259° in the end, and at 178° half
@@ -106,7 +106,7 @@ fn show_cottage(tab: BrowserTab, stage: Stage, edit chance: random.Rng) -> F64 {
 // The cottage's middle is 0.228 of the width from the close-up's, and it reaches 0.12 from there.
 test "the start moves by the angle dragged, whenever and wherever the cottage is held" {
   set_time_limit(120s)
-  (stage, tab, dial) = (each(Stage.all), open_page(), css("#dial"))
+  (stage, tab, dial) = (each(Stage.all), open_page(), css("#close-up"))
   tab.resize(390, 1700)
   width = tab.bounding_box(dial).width
   var chance = random.new(u64(Int(stage)))
@@ -131,9 +131,9 @@ test "a click on the cottage leaves the verdict alone" {
 
 test "a swipe up the close-up twists the planet, and doesn't scroll" {
   tab = open_phone(mercury)
-  tab.scroll_by(css("body"), 0.0, tab.bounding_box(css("#dial")).y - 300.0)
-  (before, width) = (scrolled(tab), tab.bounding_box(css("#dial")).width)
-  swipe(tab, "#dial", 0.8 * width, 0.8 * width, -0.6 * width)
+  tab.scroll_by(css("body"), 0.0, tab.bounding_box(css("#close-up")).y - 300.0)
+  (before, width) = (scrolled(tab), tab.bounding_box(css("#close-up")).width)
+  swipe(tab, "#close-up", 0.8 * width, 0.8 * width, -0.6 * width)
   expect scrolled(tab) == before
   expect readings(tab) == "26.7 km/s | 90° | 1.75 turns a year | starts at 00:00"
 }

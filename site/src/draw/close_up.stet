@@ -17,7 +17,7 @@ pub fn is_on_cottage(point: Vector, size: Vector, pose: Pose) -> Bool {
   (point - cottage_place(size, pose)).length() < 0.65 * globe_radius(size)
 }
 
-pub fn draw_dial(surface: Surface, throw: Throw, pose: Pose) {
+pub fn draw_close_up(surface: Surface, throw: Throw, pose: Pose) {
   (middle, radius) = (surface.size() / 2.0, globe_radius(surface.size()))
   sunward = -Vector.polar(radius, pose.position.angle()).flipped()
   surface.disc(middle, 2.6 * radius, handle.faded(0.05))

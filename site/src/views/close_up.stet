@@ -1,7 +1,7 @@
 // The close-up of the planet, which is twisted like a knob. Its cottage can be dragged too.
 import browser
 import math { pi, tau }
-import ../draw/dial { draw_dial, is_on_cottage }
+import ../draw/close_up { draw_close_up, is_on_cottage }
 import ../draw/frames { animate }
 import ../game
 import ../hand
@@ -51,16 +51,18 @@ fn drag(event: PointerEvent) {
   }
 }
 
-pub view Twist() {
-  <div class="twist">
+pub view CloseUp() {
+  <div class="close-up">
     <canvas
-      id="dial"
+      id="close-up"
       role="img"
       aria-label="The planet close up, with its spin"
       on.pointerdown={grab(event)}
       on.pointermove={drag(event)}
       on.pointerup={_ = hand.release(event, :throw)}
-      on.mount={await animate(element, (surface, _) => draw_dial(surface, game.throw, game.pose))}
+      on.mount={
+        await animate(element, (surface, _) => draw_close_up(surface, game.throw, game.pose))
+      }
     ></canvas>
     <p class="tip">"Drag round it to twist, or move the cottage"</p>
   </div>
