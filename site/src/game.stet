@@ -1,7 +1,7 @@
 // The state of the game, and all that a player can do to it.
 import storage
 import widgets/toasts
-import ./rules/calendar { Tick, last_tick }
+import ./rules/calendar { Tick }
 import ./rules/commissions { Commission }
 import ./rules/evidence { evidence }
 import ./rules/ledger { Ledger, is_damaged }
@@ -51,7 +51,7 @@ pub live is_showing = @playback?.showing_until is not none
 pub live events_seen = @events.filter(event => event.at <= @seen)
 
 // What's been seen is never unseen, so the verdict stays wherever time is moved.
-pub live has_verdict = @seen == last_tick
+pub live has_verdict = @playback?.is_complete() else false
 pub live marks: List<Event> = if @has_verdict { evidence(@commission, @events) } else { [] }
 
 pub live pose = match (@phase, @planet) {

@@ -92,9 +92,8 @@ pub fn Ledger.settle(edit self, commission: Commission, throw: Throw) -> Bool {
 
   claim if not result { identical(self, old self) }
 
-  // A throw that escapes or hits the star earns nothing, and no throw costs an earlier award.
+  // A throw that escapes or hits the star earns nothing.
   claim if fate_of(throw) is :lost(_) { identical(self, old self) }
-  claim every award in old @awards { @awards.has(award) }
 
   :seen(_, record) = outcome_of(throw) else return false
   if @has_paid(commission) or not commission.is_met(record.events) { return false }
