@@ -65,7 +65,7 @@ This is only tested, at each stage of a throw, under Chromium's emulated touch. 
 
 ## The other rules and limits
 
-These are tested and not proved, apart from what's said above. Nothing tests the two ways in which a win can be lost at the last moment, or a tap that stops a glide.
+None of these is proved, apart from what's said above. They're only tested, and no test has a pen, a glide or a win that's lost at the last moment.
 
 ### The planet and its sun
 
